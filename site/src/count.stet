@@ -1,0 +1,135 @@
+// The rules of counting out. A child is known here only by their seat, and seats are numbered
+// clockwise from 0.
+
+pub const fewest_children = 2
+pub const most_children = 12
+pub const most_syllables = 120
+
+pub type Seat = Int where 0 <= it < most_children
+pub type RingSize = Int where fewest_children <= it <= most_children
+pub type RhymeLength = Int where 1 <= it <= most_syllables
+
+pub type Tap = forward | skip | reverse
+pub type Direction = clockwise | counterclockwise
+
+pub table opposite(direction: Direction) -> Direction {
+  :clockwise        => :counterclockwise
+  :counterclockwise => :clockwise
+}
+
+// One whole time through the rhyme. `melody` has who sang each syllable.
+pub data Verse { melody: List<Seat>, out: Seat }
+
+pub type Count {
+  pub readonly ring_size: RingSize,
+  pub readonly rhyme_length: RhymeLength,
+  // The children who are still in, in clockwise order.
+  pub readonly singers: List<Seat>,
+  pub readonly verses: List<Verse> = [],
+  // Who has sung each syllable so far of the verse that's under way.
+  pub readonly melody: List<Seat> = [],
+  pub readonly direction: Direction = :clockwise,
+  // The place in `singers` of the child whom a forward tap would land on.
+  next: Int = 0,
+  // The hand is either on the singer before that one, or in the gap between the two.
+  pub readonly is_hand_on_singer: Bool = false,
+}
+  claim 0 <= @next < @singers.size
+  claim every seat in @singers { seat < @ring_size }
+  claim every later in 0..@singers.size {
+    every earlier in 0..later { @singers[earlier] < @singers[later] }
+  }
+  // Each completed rhyme has removed exactly one child, who had its last syllable.
+  claim @singers.size + @verses.size == @ring_size
+  claim @melody.size < @rhyme_length
+  claim every verse in @verses {
+    verse.melody.size == @rhyme_length and verse.melody.last() == verse.out
+  }
+  // A child who is out never rejoins the ring, or sings in a later verse.
+  claim every verse in @verses { verse.out < @ring_size and not @singers.has(verse.out) }
+  claim every seat in @melody { @singers.has(seat) }
+  claim every later in 0..@verses.size {
+    every earlier in 0..later { not @verses[later].melody.has(@verses[earlier].out) }
+  }
+
+pub fn Count.new(ring_size: RingSize, rhyme_length: RhymeLength) -> Count {
+  claim result.ring_size == ring_size and result.rhyme_length == rhyme_length
+  claim result.singers.size == ring_size and not result.has_begun()
+
+  Count { ring_size, rhyme_length, singers: List.filled_by(ring_size, seat => Seat(seat)) }
+}
+
+pub fn Count.has_begun(self) -> Bool { not @melody.is_empty() or not @verses.is_empty() }
+pub fn Count.is_over(self) -> Bool { @singers.size == 1 }
+pub fn Count.next_singer(self) -> Seat { @singers[@next] }
+pub fn Count.syllables_sung(self) -> Int { @verses.size * @rhyme_length + @melody.size }
+
+// The children who are out, in the order that they left.
+pub fn Count.chord(self) -> List<Seat> { @verses.map(verse => verse.out) }
+
+// Sings one syllable and returns who sang it, or returns none if only one child is left.
+pub fn Count.tap(edit self, tap: Tap) -> Seat? {
+  claim (result is none) == old @is_over()
+  claim if result is none { identical(self, old self) }
+  claim @ring_size == old @ring_size and @rhyme_length == old @rhyme_length
+  claim if result is some(singer) {
+    (old @singers).has(singer) and @syllables_sung() == old @syllables_sung() + 1
+  }
+
+  claim if result is some(singer) {
+    if old @melody.size + 1 < @rhyme_length {
+      @melody == old @melody + [singer] and @singers == old @singers and @verses == old @verses
+    } else {
+      @melody.is_empty()
+        and @verses.size == old @verses.size + 1
+        and @verses[..@verses.size - 1] == old @verses
+        and @verses[@verses.size - 1].melody == old @melody + [singer]
+        and every seat in old @singers { @singers.has(seat) == (seat != singer) }
+    }
+  }
+
+  if @is_over() { return none }
+  place = @landing(tap)
+  singer = @singers[place]
+  if tap == :reverse { @direction = opposite(@direction) }
+  @melody.push(singer)
+  @is_hand_on_singer = @melody.size < @rhyme_length
+  @next = beside(place, @direction, @singers.size)
+  if @melody.size == @rhyme_length {
+    @verses.push(Verse { melody: replace(edit @melody, []), out: singer })
+    _ = @singers.remove(place)
+    if @next > place { @next -= 1 }
+  }
+
+  singer
+}
+
+// Moves the hand so that a forward tap lands on this child, unless they're out. It isn't a tap, so
+// it uses no syllable.
+pub fn Count.start_from(edit self, seat: Seat) {
+  claim if @singers.has(seat) { @next_singer() == seat } else { identical(self, old self) }
+  claim identical(self, Count { ..old self, next: @next, is_hand_on_singer: @is_hand_on_singer })
+
+  place = @singers.find(seat) else return
+  if place == @next { return }
+  @next = place
+  @is_hand_on_singer = false
+}
+
+// The place in `singers` that a tap would land on.
+fn Count.landing(self, tap: Tap) -> Int {
+  back = opposite(@direction)
+  behind = beside(@next, back, @singers.size)
+  match tap {
+    :forward => @next
+    :skip => beside(@next, @direction, @singers.size)
+    :reverse => if @is_hand_on_singer { beside(behind, back, @singers.size) } else { behind }
+  }
+}
+
+fn beside(place: Int, direction: Direction, size: Int) -> Int {
+  match direction {
+    :clockwise => if place == size - 1 { 0 } else { place + 1 }
+    :counterclockwise => if place == 0 { size - 1 } else { place - 1 }
+  }
+}

@@ -1,0 +1,83 @@
+fn sing(edit count: Count, taps: [Tap]) -> List<Int> {
+  var sung = List<Int>()
+  for tap in taps {
+    if count.tap(tap) is some(singer) { sung.push(singer) }
+  }
+
+  sung
+}
+
+test "plain counting closes up round each child who goes out" {
+  var count = Count(5, 3)
+  expect sing(edit count, List.filled(12, Tap.forward)) == [0, 1, 2, 3, 4, 0, 1, 3, 4, 1, 3, 1]
+  expect count.chord() == [2, 0, 4, 1]
+  expect count.singers == [3]
+  expect count.tap(:skip) is none
+}
+
+test "a skip hops over one singer, and uses one syllable" {
+  var count = Count(5, 3)
+  expect sing(edit count, [:skip, :skip, :skip, :skip, :skip]) == [1, 3, 0, 2, 4]
+  expect count.chord() == [0]
+}
+
+test "a reversal turns the count round until the next one" {
+  var count = Count(5, 9)
+  taps: List<Tap> = [:forward, :forward, :reverse, :forward, :skip, :reverse, :forward]
+  expect sing(edit count, taps) == [0, 1, 0, 4, 2, 3, 4]
+}
+
+test "a reversal from a gap lands on the child behind it" {
+  var count = Count(5, 2)
+  expect sing(edit count, [:reverse, :forward, :reverse]) == [4, 3, 4]
+}
+
+test "the count can't start from a child who is out" {
+  var count = Count(3, 1)
+  expect count.tap(:forward) == 0
+  count.start_from(0)
+  expect count.next_singer() == 1
+}
+
+// A slow model of the ring, in which the hand creeps round half a seat at a time.
+type Model { is_in: List<Bool>, hand: Int = -1, stride: Int = 1, said: Int = 0 }
+
+fn Model.creep(edit self) -> Int {
+  loop {
+    @hand = (@hand + @stride).floor_mod(@is_in.size * 2)
+    if @hand % 2 == 0 and @is_in[@hand / 2] { return @hand / 2 }
+  }
+}
+
+fn Model.tap(edit self, tap: Tap, rhyme_length: Int) -> Int? {
+  if @is_in.count(is_in => is_in) == 1 { return none }
+  if tap == :reverse { @stride = -@stride }
+  if tap == :skip { _ = @creep() }
+  seat = @creep()
+  @said += 1
+  if @said % rhyme_length == 0 { @is_in[seat] = false }
+  seat
+}
+
+fn Model.start_from(edit self, seat: Int) {
+  var ahead = copy self
+  if @is_in.get(seat) == true and ahead.creep() != seat { @hand = seat * 2 - @stride }
+}
+
+type Move = tap(Tap) | start_from(Seat)
+type ShortLength = Int where 1 <= it <= 7
+
+test "the count agrees with the model" (size: RingSize, length: ShortLength, moves: List<Move>) {
+  var count = Count(size, length), model = Model { is_in: List.filled(size, true) }
+  for move in moves + moves + moves {
+    match move {
+      :tap(tap) => expect count.tap(tap).map(seat => Int(seat)) == model.tap(tap, length)
+      :start_from(seat) => {
+        count.start_from(seat)
+        model.start_from(seat)
+      }
+    }
+
+    for seat in 0..size { expect count.singers.has(seat) == model.is_in[seat] }
+  }
+}
