@@ -1,5 +1,6 @@
 // The rules of counting out. A child is known here only by their seat, and seats are numbered
 // clockwise from 0.
+must not panic
 
 pub const fewest_children = 2
 pub const most_children = 12
@@ -30,11 +31,14 @@ pub type Count {
   pub readonly melody: List<Seat> = [],
   pub readonly direction: Direction = :clockwise,
   // The place in `singers` of the child whom a forward tap would land on.
-  next: Int = 0,
+  pub readonly next: Size = 0,
   // The hand is either on the singer before that one, or in the gap between the two.
   pub readonly is_hand_on_singer: Bool = false,
 }
   claim 0 <= @next < @singers.size
+  claim if @is_hand_on_singer {
+    @melody.last() == @singers[beside(@next, opposite(@direction), @singers.size)]
+  }
   claim every seat in @singers { seat < @ring_size }
   claim every later in 0..@singers.size {
     every earlier in 0..later { @singers[earlier] < @singers[later] }
@@ -88,6 +92,17 @@ pub fn Count.tap(edit self, tap: Tap) -> Seat? {
     }
   }
 
+  // The hand goes from neighbor to neighbor, and only a skip passes anybody over.
+  claim if result is some(singer) {
+    (@direction != old @direction) == (tap == :reverse)
+      and is_nearest(@singers, singer, @next_singer(), @direction)
+      and match tap {
+        :forward => singer == old @next_singer()
+        :skip => is_nearest(old @singers, old @next_singer(), singer, @direction)
+        :reverse => is_nearest(old @singers, old @turning_point(), singer, @direction)
+      }
+  }
+
   if @is_over() { return none }
   place = @landing(tap)
   singer = @singers[place]
@@ -127,9 +142,23 @@ fn Count.landing(self, tap: Tap) -> Int {
   }
 }
 
-fn beside(place: Int, direction: Direction, size: Int) -> Int {
+fn beside(place: Size, direction: Direction, size: Size) -> Int {
   match direction {
     :clockwise => if place == size - 1 { 0 } else { place + 1 }
     :counterclockwise => if place == 0 { size - 1 } else { place - 1 }
   }
+}
+
+// Whether going round from one seat reaches the other before any other singer.
+spec fn is_nearest(singers: [Seat], from: Int, to: Int, direction: Direction) -> Bool {
+  (first, last) = if direction == :clockwise { (from, to) } else { (to, from) }
+  every seat in singers {
+    if first < last { seat <= first or last <= seat } else { last <= seat <= first }
+  }
+}
+
+// A reversal goes back from the child who has just sung. From a gap, it goes back from the child
+// who would have been next.
+spec fn Count.turning_point(self) -> Int {
+  if @is_hand_on_singer and @melody.last() is some(seat) { seat } else { @next_singer() }
 }

@@ -1,0 +1,69 @@
+// What plain forward counting will do from here, and where to start so that it spares a favorite.
+must not panic
+
+import ./count { Count, RhymeLength, Seat, most_children }
+
+// The child who'll be left singing if every tap from now on is a forward one.
+pub fn last_singer(count: Count) -> Seat {
+  claim count.singers.has(result)
+
+  count.singers[moved(count, count.next, lead(count))]
+}
+
+// The child that the next syllable has to land on, for the favorite to be left singing. It's none
+// if the favorite is out.
+pub fn suggested_start(count: Count, favorite: Seat) -> Seat? {
+  claim (result is none) == not count.singers.has(favorite)
+  claim if result is some(start) { count.singers.has(start) }
+
+  place = try count.singers.find(favorite)
+  count.singers[moved(count, place, -lead(count))]
+}
+
+// How many places the last singer is ahead of the next one.
+fn lead(count: Count) -> Int {
+  survivor(count.singers.size, count.rhyme_length - count.melody.size, count.rhyme_length)
+}
+
+// This is the Josephus problem, except that the first verse has only `remaining` syllables. After
+// that verse the count begins again, `remaining` places further on, in a ring that's one smaller.
+fn survivor(size: Int, remaining: Int, rhyme_length: RhymeLength) -> Int {
+  require 1 <= size <= most_children and 1 <= remaining <= rhyme_length
+  claim 0 <= result < size
+  decreases size
+
+  if size == 1 { return 0 }
+  (remaining + survivor(size - 1, rhyme_length, rhyme_length)) % size
+}
+
+// Goes less than a lap from a place in `singers`, the way that the count is going.
+fn moved(count: Count, place: Size, steps: Int) -> Int {
+  require -most_children < steps < most_children
+
+  size = count.singers.size
+  to = if count.direction == :clockwise { place + steps } else { place - steps }
+  if to < 0 { to + size } else if to >= size { to - size } else { to }
+}
+
+// The page never calls these last two. They play a count out by the real taps, so that the
+// arithmetic above can be proved to agree with it.
+fn count_plainly(edit count: Count) {
+  claim count.singers == [last_singer(old count)]
+  claim terminates
+
+  spec expected = last_singer(count)
+  while not count.is_over() {
+    invariant last_singer(count) == expected
+    decreases (count.singers.size, count.rhyme_length - count.melody.size)
+
+    _ = count.tap(:forward)
+  }
+}
+
+// The claim covers any moment of any count, whatever skips and reversals came before.
+pub fn follow_suggestion(edit count: Count, favorite: Seat) {
+  claim if (old count).singers.has(favorite) { count.singers == [favorite] }
+
+  if suggested_start(count, favorite) is some(start) { count.start_from(start) }
+  count_plainly(edit count)
+}

@@ -1,0 +1,33 @@
+import ./count { RingSize, Tap }
+
+test "the forecast matches answers that are known" {
+  expect last_singer(Count(5, 3)) == 3
+  expect last_singer(Count(10, 2)) == 4
+  expect last_singer(Count(12, 1)) == 11
+  expect suggested_start(Count(5, 3), 0) == 2
+}
+
+test "a skip and a reversal each move the suggestion away from the hand" {
+  var count = Count(5, 3)
+  _ = count.tap(:skip)
+  expect count.next_singer() == 2 and suggested_start(count, 3) == 1
+  _ = count.tap(:reverse)
+  expect count.next_singer() == 4 and suggested_start(count, 3) == 4
+  expect suggested_start(count, 2) == 3
+}
+
+test "there's no suggestion for a favorite who is out" {
+  var count = Count(3, 1)
+  _ = count.tap(:forward)
+  expect suggested_start(count, 0) is none
+}
+
+test "every singer can be spared" (size: RingSize, length: RhymeLength, taps: List<Tap>) {
+  var count = Count(size, length)
+  for tap in taps { _ = count.tap(tap) }
+  for favorite in count.singers {
+    var played = copy count
+    follow_suggestion(edit played, favorite)
+    expect played.singers == [favorite]
+  }
+}
