@@ -1,0 +1,117 @@
+// A game is a rhyme, a ring of children and the count that's going round them.
+import unicode
+import ./count { Count, Seat, Tap, fewest_children, most_children }
+import ./forecast
+import ./notes { Note, Tuning }
+import ./rhyme { Rhyme, classics }
+
+pub const longest_name = 12
+
+// There's one look for each of these names.
+const stock_names: List<Text> = [
+  "Ada", "Bo", "Cleo", "Dev", "Esme", "Finn", "Gia", "Hugo", "Isla", "Jun", "Kofi", "Luz",
+]
+
+pub type Look = Int where 0 <= it < most_children
+pub data Child { name: Text, note: Note, look: Look }
+
+// A name is kept as it was typed, so it may be blank or too long to draw.
+pub fn Child.label(self) -> Text {
+  typed = unicode.trim(unicode.first_graphemes(unicode.trim(@name), longest_name))
+  if typed.is_empty() { stock_names[@look] } else { typed }
+}
+
+pub type Game {
+  pub readonly rhyme: Rhyme,
+  pub readonly children: List<Child>,
+  pub readonly favorite: Seat? = none,
+  pub readonly count: Count,
+}
+  claim @count.ring_size == @children.size and @count.rhyme_length == @rhyme.syllables.size
+  claim if @favorite is some(seat) { seat < @children.size }
+
+pub fn Game.first() -> Game {
+  rhyme = Rhyme(classics[0].source) catch _ { panic("the classics are all rhymes") }
+  children = List.filled_by(7, seat => stock_child(Look(seat), Tuning.playground.notes[seat]))
+  Game { count: Count(7, rhyme.length()), rhyme, children }
+}
+
+fn stock_child(look: Look, note: Note) -> Child { Child { name: stock_names[look], note, look } }
+
+pub fn Game.name_of(self, seat: Seat) -> Text { @children[seat].label() }
+pub fn Game.note_of(self, seat: Seat) -> Note { @children[seat].note }
+pub fn Game.is_under_way(self) -> Bool { @count.has_begun() and not @count.is_over() }
+
+pub fn Game.suggested_start(self) -> Seat? { forecast.suggested_start(@count, try @favorite) }
+
+pub fn Game.tap(edit self, tap: Tap) -> Seat? { @count.tap(tap) }
+pub fn Game.start_from(edit self, seat: Seat) { @count.start_from(seat) }
+pub fn Game.start_over(edit self) { @count = Count(@count.ring_size, @count.rhyme_length) }
+
+// A new rhyme starts a new count.
+pub fn Game.set_rhyme(edit self, take rhyme: Rhyme) {
+  @count = Count(@count.ring_size, rhyme.length())
+  @rhyme = rhyme
+}
+
+pub fn Game.set_favorite(edit self, favorite: Seat?) {
+  claim identical(@count, old @count)
+
+  if favorite is some(seat) and seat >= @children.size { return }
+  @favorite = favorite
+}
+
+pub fn Game.rename(edit self, seat: Seat, name: Str) {
+  claim identical(@count, old @count)
+
+  @children[seat].name = name
+}
+
+pub fn Game.set_note(edit self, seat: Seat, note: Note) {
+  claim identical(@count, old @count)
+
+  @children[seat].note = note
+}
+
+pub fn Game.retune(edit self, tuning: Tuning) {
+  claim identical(@count, old @count)
+
+  for seat in 0..@children.size { @children[seat].note = tuning.notes[seat] }
+}
+
+// Only the rhyme changes who is in the ring while a count is under way.
+pub fn Game.can_add(self) -> Bool { not @is_under_way() and @children.size < most_children }
+pub fn Game.can_remove(self) -> Bool { not @is_under_way() and @children.size > fewest_children }
+
+pub fn Game.add_child(edit self) {
+  claim if old @is_under_way() { identical(self, old self) }
+
+  if not @can_add() { return }
+  @children.push(newcomer(@children))
+  @count = Count(@children.size, @count.rhyme_length)
+}
+
+pub fn Game.remove_child(edit self, seat: Seat) {
+  claim if old @is_under_way() { identical(self, old self) }
+
+  // The favorite is still the same child, though their seat may have changed.
+  claim if @favorite is some(now) {
+    old @favorite is some(before) and @children[now] == (old @children)[before]
+  }
+
+  if not @can_remove() { return }
+  _ = @children.remove(seat)
+  @count = Count(@children.size, @count.rhyme_length)
+  favorite = @favorite else return
+  if favorite == seat { @favorite = none } else if favorite > seat { @favorite = favorite - 1 }
+}
+
+// A new child gets a look that nobody has, and a note that nobody has if there's one left.
+fn newcomer(children: [Child]) -> Child {
+  looks = List.filled_by(most_children, look => Look(look))
+  look = looks.first_where(look => children.all(child => child.look != look))
+    else panic("there are as many looks as seats")
+  tune = Tuning.playground.notes
+  note = tune.first_where(note => children.all(child => child.note != note)) else tune[look]
+  stock_child(look, note)
+}
