@@ -1,0 +1,46 @@
+// Where things are in the picture. The ring is seen from a little above, so it's an ellipse, and a
+// place on it is given in laps clockwise from the top.
+import math { tau }
+import ./count { Direction, RingSize, Seat }
+
+pub const width = 800.0
+pub const height = 620.0
+
+pub data Point { x: F64, y: F64 }
+pub data Ellipse { rx: F64, ry: F64 }
+
+pub const center = Point { x: 400.0, y: 385.0 }
+pub const ring = Ellipse { rx: 240.0, ry: 152.0 }
+pub const sidelines = Ellipse { rx: 340.0, ry: 205.0 }
+
+pub fn laps_of(seat: Seat, size: RingSize) -> F64 { F64(seat) / F64(size) }
+
+pub fn Ellipse.at(self, laps: F64) -> Point {
+  Point { x: center.x + @rx * (laps * tau).sin(), y: center.y - @ry * (laps * tau).cos() }
+}
+
+// Children are drawn smaller in a crowded ring.
+pub fn child_scale(size: RingSize) -> F64 { min(1.1, 1.45 - F64(size) * 0.052) }
+
+pub fn sign(direction: Direction) -> F64 {
+  if direction == :clockwise { 1.0 } else { -1.0 }
+}
+
+// The hand's laps keep adding up, so that it's seen to swing the way that the count goes. If it's
+// already on the target, it goes all the way round.
+pub fn swing(from: F64, target: F64, direction: Direction) -> F64 {
+  target + (from - target + 0.51 * sign(direction)).round()
+}
+
+pub fn swing_shortest(from: F64, target: F64) -> F64 { target + (from - target).round() }
+
+// The angle that points at a place on the ring, which isn't its angle on a circle.
+pub fn bearing(laps: F64) -> F64 {
+  place = ring.at(laps)
+  seen = (place.x - center.x).atan2(center.y - place.y) / tau
+  swing_shortest(laps, seen) * 360.0
+}
+
+expect swing(0.75, 0.0, :clockwise) == 1.0 and swing(0.75, 0.0, :counterclockwise) == 0.0
+expect swing(2.25, 0.25, :clockwise) == 3.25 and swing(2.25, 0.25, :counterclockwise) == 1.25
+expect bearing(1.25).round() == 450.0 and bearing(-0.125).round() == -58.0

@@ -1,0 +1,37 @@
+.stage { display: block; width: 100%; border-radius: 20px; background: #5f9e52; user-select: none; }
+.path { fill: #fff3c414; stroke: #fff3c438; stroke-width: 46; }
+
+.child { transition: translate 0.7s ease-in-out, scale 0.7s; }
+.shadow { fill: #10281c55; stroke: transparent; stroke-width: 3; transition: stroke 0.15s; }
+.next .shadow { stroke: #fffbe8; }
+
+.name {
+  fill: #fffbe8; stroke: #17352a; stroke-width: 4; stroke-linejoin: round; paint-order: stroke;
+  font-size: 16px; font-weight: 700; text-anchor: middle;
+}
+
+.glow circle { fill: oklch(0.82 0.15 var(--hue)); opacity: 0.22; transform-origin: 0 -38px; }
+
+.way path {
+  fill: none; stroke: #fffbe877; stroke-width: 5; stroke-linecap: round; stroke-linejoin: round;
+}
+
+.hand { transition: rotate 0.16s ease-out; stroke: #3b2a3a; stroke-width: 3; stroke-linejoin: round; }
+.glove { fill: #fffbe8; }
+.knuckles { fill: none; stroke-width: 2; stroke-linecap: round; }
+.cuff { fill: #e2574c; }
+
+.bubble { fill: #fffbe8; pointer-events: none; }
+.bubble text { fill: #2b1d2e; font: 700 23px var(--font-heading); text-anchor: middle; }
+
+@media (prefers-reduced-motion: no-preference) {
+  .glow circle:last-child { animation: ripple 2.4s ease-out infinite; }
+  .bubble { animation: pop 0.16s ease-out; }
+}
+
+@media (prefers-reduced-motion: reduce) {
+  .child, .hand { transition: none; }
+}
+
+@keyframes ripple { from { scale: 0.6; opacity: 0.6; } to { scale: 1.35; opacity: 0; } }
+@keyframes pop { from { scale: 0.4; } }
