@@ -71,8 +71,14 @@ pub fn Count.syllables_sung(self) -> Int { @verses.size * @rhyme_length + @melod
 // The children who are out, in the order that they left.
 pub fn Count.chord(self) -> List<Seat> { @verses.map(verse => verse.out) }
 
+// Who would sing if this tap came next.
+pub fn Count.landing_of(self, tap: Tap) -> Seat? {
+  if @is_over() { none } else { @singers[@landing(tap)] }
+}
+
 // Sings one syllable and returns who sang it, or returns none if only one child is left.
 pub fn Count.tap(edit self, tap: Tap) -> Seat? {
+  claim result == old @landing_of(tap)
   claim (result is none) == old @is_over()
   claim if result is none { identical(self, old self) }
   claim @ring_size == old @ring_size and @rhyme_length == old @rhyme_length

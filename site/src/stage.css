@@ -1,5 +1,5 @@
-.stage { display: block; width: 100%; border-radius: 20px; background: #5f9e52; user-select: none; }
-.path { fill: #fff3c414; stroke: #fff3c438; stroke-width: 46; }
+.stage { display: block; width: 100%; border-radius: 20px; user-select: none; }
+.path { fill: none; stroke: #fff3c426; stroke-width: 46; }
 
 .child { transition: translate 0.7s ease-in-out, scale 0.7s; }
 .shadow { fill: #10281c55; stroke: transparent; stroke-width: 3; transition: stroke 0.15s; }

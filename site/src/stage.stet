@@ -6,6 +6,7 @@ import ./game { Child }
 import ./layout { Point, center }
 import ./notes
 import ./play { Sung }
+import ./scenery { Scenery }
 
 live size = play.game.count.ring_size
 live scale = layout.child_scale(@size)
@@ -33,6 +34,7 @@ pub view Stage() {
     role="group"
     aria-label="The ring"
   >
+    <Scenery dusk={F64(play.game.count.verses.size) / F64(@size - 1)}/>
     <ellipse class="path" cx={center.x} cy={center.y} rx={layout.ring.rx} ry={layout.ring.ry}/>
     if not play.game.count.is_over() { <Hand/> }
     for seat, child in play.game.children key seat { <Singer seat={Seat(seat)} child={child}/> }

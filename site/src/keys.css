@@ -1,0 +1,25 @@
+.keys { display: grid; grid-template-columns: 1fr 1.5fr 1fr; gap: 12px; padding-bottom: 6px; }
+
+.key {
+  position: relative; display: grid; place-content: center; justify-items: center;
+  min-width: 0; height: 76px; border-radius: 16px; color: #21151a;
+  background: oklch(0.87 0.09 var(--hue));
+  box-shadow: 0 6px 0 oklch(0.64 0.12 var(--hue));
+  transition: background 0.12s, box-shadow 0.06s, translate 0.06s;
+  touch-action: manipulation; user-select: none;
+}
+
+.key:hover { background: oklch(0.9 0.08 var(--hue)); }
+.key:active { translate: 0 5px; box-shadow: 0 1px 0 oklch(0.64 0.12 var(--hue)); }
+.key:disabled { color: var(--muted-foreground); background: var(--muted); box-shadow: none; }
+
+strong { display: flex; align-items: center; gap: 7px; font-size: 1.2rem; }
+.landing { max-width: 100%; overflow: hidden; text-overflow: ellipsis; white-space: nowrap; }
+.cap { position: absolute; top: 7px; right: 9px; }
+.cap :global(kbd kbd) { border: 0; border-radius: 5px; background: #fff9; color: #21151a; }
+
+@media (max-width: 600px) {
+  .keys { grid-template-columns: 1fr 1.2fr 1fr; gap: 8px; }
+  strong { gap: 4px; font-size: 1rem; }
+  .cap { display: none; }
+}

@@ -1,0 +1,59 @@
+// The three keys that tap out the rhyme.
+import icons { Icon }
+import widgets/shortcuts
+import ./count { Tap }
+import ./notes
+import ./play
+
+table label(tap: Tap) -> Str {
+  :forward => "Forward"
+  :skip    => "Skip"
+  :reverse => "Reverse"
+}
+
+table letter(tap: Tap) -> shortcuts.Keys {
+  :forward => "f"
+  :skip    => "s"
+  :reverse => "r"
+}
+
+live commands =
+  Tap.all.map(tap => shortcuts.Command { id: tap, label: label(tap), keys: letter(tap) })
+
+var listener = shortcuts.Listener()
+
+// A key that's held down repeats, but it has only been tapped once.
+pub fn hear(event: KeyEvent) {
+  if event.repeat { return }
+  if @listener.press(event, @commands) is some(tap) { play.tap(tap) }
+}
+
+pub view Keys() {
+  <div class="keys" role="group" aria-label="Counting keys">
+    <Key tap={:reverse}><Icon name={icons.undo_2}/></Key>
+    <Key tap={:forward}><Icon name={icons.pointer}/></Key>
+    <Key tap={:skip}><Icon name={icons.redo_dot}/></Key>
+  </div>
+}
+
+// Each key has the name and the color of the child that it would land on.
+view Key(tap: Tap, children: view()) {
+  live landing = play.game.count.landing_of(tap)
+  live hue = @landing.map(seat => notes.hue(play.game.note_of(seat))) else 0
+
+  <button
+    class="key plain {tap.name}"
+    style.--hue={@hue}
+    aria-label={label(tap)}
+    aria-keyshortcuts={letter(tap)}
+    aria-describedby="landing-{tap.name}"
+    disabled={@landing is none}
+    on.click={play.tap(tap)}
+  >
+    <strong>children() {label(tap)}</strong>
+    <span class="landing" id="landing-{tap.name}">
+      if @landing is some(seat) { "to {play.game.name_of(seat)}" }
+    </span>
+    <span class="cap"><shortcuts.KeyCaps keys={letter(tap)}/></span>
+  </button>
+}
