@@ -1,13 +1,22 @@
+import icons { Icon }
+import ./choir { Choir }
 import ./keys { Keys }
 import ./play
+import ./sound
 import ./stage { Stage }
+import ./synth { Synth }
 import ./words
+
+with Choir = Synth {}
 
 view Page() {
   <main on.keydown={keys.hear(event)}>
     <header class="masthead">
       <h1>"Counting Rhyme Keys"</h1>
       <p class="muted">"A song that changes each time someone is counted out"</p>
+      <button class="ghost end" aria-pressed={sound.is_on} on.click={sound.toggle()}>
+        <Icon name={if sound.is_on { icons.volume_2 } else { icons.volume_x }}/>"Sound"
+      </button>
     </header>
     <div class="playground">
       <div class="scene">

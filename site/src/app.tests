@@ -1,6 +1,7 @@
 import test_tabs { css, open_tab }
+import ./helpers { SilentChoir, forward }
 
-with test_tabs
+with test_tabs, Choir = SilentChoir {}
 
 test "the child who gets the last syllable sits out" {
   tab = open_tab("/")
@@ -41,7 +42,7 @@ test "the keyboard taps once for each press, however long it's held" {
 
 test "the count stops when one child is left" {
   tab = open_tab("/")
-  for _ in 0..90 { tab.press("f") }
+  forward(tab, 90)
   expect tab.texts(css(".news")) == ["Ada is left singing!"]
   expect tab.count(css(".child.out")) == 6 and tab.is_disabled("Forward")
 }

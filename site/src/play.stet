@@ -1,7 +1,9 @@
 // The page's state, and everything that changes it.
+import ./choir { Choir }
 import ./count { Seat, Tap }
 import ./game { Game }
 import ./layout
+import ./sound
 
 // The syllable that was sung last, and who sang it.
 pub data Sung { seat: Seat, syllable: Text }
@@ -14,12 +16,14 @@ pub fn tap(kind: Tap) {
   syllable = @game.rhyme.syllables[@game.count.melody.size].text
   seat = @game.tap(kind) else return
   @latest = Sung { seat, syllable }
+  sound.sing(seat, syllable)
   target = layout.laps_of(seat, @game.count.ring_size)
   @hand_laps = layout.swing(@hand_laps, target, @game.count.direction)
 }
 
 pub fn start_over() {
   @game.start_over()
+  Choir.cut_short()
   rest_hand()
 }
 

@@ -1,0 +1,45 @@
+import test_tabs { open_tab, wait }
+import ./helpers { SilentChoir, chord, forward, melody }
+
+with test_tabs, Choir = SilentChoir {}
+
+test "each tap sounds its child's note, and the chord grows" {
+  tab = open_tab("/")
+  forward(tab, 13)
+  expect melody() == "C4 E4 G4 A4 C5 E5 D5 C4 E4 G4 A4 C5 E5" and chord() == ""
+  expect Choir.sing.calls[2].args.syllable == "peach"
+  tab.press("f")
+  expect chord() == "D5"
+  forward(tab, 14)
+  expect melody().ends_with("E5 D5 C4 E4 G4 A4 C5 E5 C4 E4 G4 A4 C5 E5 C4 E4")
+  expect chord() == "D5 E4"
+  tab.click("Start over")
+  expect chord() == ""
+}
+
+test "the chord rests while it's muted or hidden" {
+  tab = open_tab("/")
+  forward(tab, 14)
+  tab.hide()
+  expect chord() == ""
+  tab.show()
+  expect chord() == "D5"
+  tab.click("Sound")
+  tab.press("f")
+  expect chord() == "" and Choir.sing.calls.size == 14
+  tab.click("Sound")
+  expect chord() == "D5"
+}
+
+test "the song ends with a solo, and the next has a chord again" {
+  tab = open_tab("/")
+  forward(tab, 84)
+  wait(1s)
+  expect melody().ends_with("A4 C4") and Choir.sing.calls.size == 85
+  expect chord() == "D5 E4 E5 G4 C5 A4"
+  wait(3s)
+  expect chord() == ""
+  tab.click("Start over")
+  forward(tab, 14)
+  expect chord() == "D5"
+}
