@@ -6,3 +6,8 @@
   --radius: 12px;
   --font-heading: "Iowan Old Style", Palatino, Georgia, "Liberation Serif", serif;
 }
+
+.card { display: grid; gap: 8px; margin: 0; padding: 12px 16px 14px; border-radius: 18px; }
+.card > header { display: flex; flex-wrap: wrap; align-items: center; gap: 4px 10px; }
+.card > header > h2 { margin: 0; font-size: 1.2rem; }
+.card p { margin: 0; }

@@ -1,6 +1,7 @@
 import icons { Icon }
 import ./choir { Choir }
 import ./keys { Keys }
+import ./lyrics { Lyrics }
 import ./play
 import ./sound
 import ./stage { Stage }
@@ -26,5 +27,6 @@ view Page() {
       <Keys/>
       <button on.click={play.start_over()}>"Start over"</button>
     </div>
+    <div class="panels"><Lyrics/></div>
   </main>
 }

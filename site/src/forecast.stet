@@ -1,7 +1,7 @@
 // What plain forward counting will do from here, and where to start so that it spares a favorite.
 must not panic
 
-import ./count { Count, RhymeLength, Seat, most_children }
+import ./count { Count, RhymeLength, Seat, Verse, most_children }
 
 // The child who'll be left singing if every tap from now on is a forward one.
 pub fn last_singer(count: Count) -> Seat {
@@ -18,6 +18,21 @@ pub fn suggested_start(count: Count, favorite: Seat) -> Seat? {
 
   place = try count.singers.find(favorite)
   count.singers[moved(count, place, -lead(count))]
+}
+
+// The verse that's under way, as it'll be if the rest of its taps are forward ones. Once the count
+// is over, it's the last verse.
+pub fn plain_verse(count: Count) -> Verse {
+  claim result.melody.size == count.rhyme_length
+
+  var ahead = count
+  while not ahead.is_over() and ahead.verses.size == count.verses.size {
+    invariant ahead.rhyme_length == count.rhyme_length and ahead.verses.size >= count.verses.size
+
+    _ = ahead.tap(:forward)
+  }
+
+  ahead.verses[ahead.verses.size - 1]
 }
 
 // How many places the last singer is ahead of the next one.

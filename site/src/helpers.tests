@@ -22,3 +22,9 @@ pub fn chord() -> Text {
 pub fn forward(tab: BrowserTab, times: Int) {
   for _ in 0..times { tab.press("f") }
 }
+
+pub fn use_rhyme(tab: BrowserTab, source: Str) {
+  tab.click("Change rhyme")
+  tab.type("Your rhyme", source)
+  tab.click("Use this rhyme")
+}

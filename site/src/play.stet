@@ -3,6 +3,7 @@ import ./choir { Choir }
 import ./count { Seat, Tap }
 import ./game { Game }
 import ./layout
+import ./rhyme { Rhyme }
 import ./sound
 
 // The syllable that was sung last, and who sang it.
@@ -23,11 +24,17 @@ pub fn tap(kind: Tap) {
 
 pub fn start_over() {
   @game.start_over()
-  Choir.cut_short()
+  rest_hand()
+}
+
+pub fn set_rhyme(rhyme: Rhyme) {
+  if rhyme == @game.rhyme { return }
+  @game.set_rhyme(rhyme)
   rest_hand()
 }
 
 fn rest_hand() {
+  Choir.cut_short()
   @latest = none
   @hand_laps = layout.swing_shortest(@hand_laps, resting_laps(@game))
 }

@@ -1,0 +1,28 @@
+.progress { margin-right: auto; font-size: 0.85rem; font-variant-numeric: tabular-nums; }
+
+.line { display: flex; flex-wrap: wrap; }
+.syllable { flex: 1 1 0; min-width: min-content; border-radius: 8px; text-align: center; }
+.syllable[aria-current="true"] { background: color-mix(in oklab, var(--primary) 14%, transparent); }
+
+.staff {
+  position: relative; display: block; height: 54px;
+  background: repeating-linear-gradient(var(--border) 0 1px, transparent 1px 9px) 0 8px / 100% 37px no-repeat;
+}
+
+.bead {
+  position: absolute; left: 50%; bottom: calc(var(--height) * 34px); translate: -50%;
+  min-width: 29px; border: 2px solid oklch(0.72 0.15 var(--hue)); border-radius: 10px;
+  background: var(--card); font-size: 10.5px; font-weight: 700; line-height: 16px;
+  transition: bottom 0.25s, background 0.1s;
+}
+
+.sung .bead { background: oklch(0.78 0.15 var(--hue)); color: #21151a; }
+.last .bead { outline: 2px dotted var(--muted-foreground); outline-offset: 2px; }
+
+.word { display: block; padding: 0 2px 2px; font: 1.2rem var(--font-heading); overflow-wrap: anywhere; }
+.sung .word { color: var(--muted-foreground); }
+.last .word { font-weight: 700; }
+
+@media (max-width: 600px) {
+  .word { font-size: 0.95rem; }
+}

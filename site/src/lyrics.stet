@@ -1,0 +1,65 @@
+// The rhyme, with this verse's tune above its syllables.
+import icons { Icon }
+import ./forecast
+import ./notes
+import ./play
+import ./rhyme_editor { RhymeEditor }
+
+// A longer rhyme is shown a page at a time, so that the words being sung are always in sight.
+const rows_on_a_page = 4
+
+live count = play.game.count
+live verse = forecast.plain_verse(@count)
+live sung = if @count.is_over() { @count.rhyme_length } else { @count.melody.size }
+live pages = play.game.rhyme.rows().chunks(rows_on_a_page).map(rows => rows.map(row => row))
+live page = @pages.find_where(rows => rows.any(row => row.has(@sung))) else (@pages.size - 1)
+
+pub view Lyrics() {
+  var is_editing = false
+
+  live verse_count = @count.ring_size - 1
+  live verse_number = min(@count.verses.size + 1, @verse_count)
+
+  <section class="card">
+    <header>
+      <h2>"The rhyme"</h2>
+      <span class="progress muted">
+        "Verse {@verse_number} of {@verse_count} · {@sung} of {@count.rhyme_length} sung"
+      </span>
+      <button class="small" on.click={@is_editing = true}>
+        <Icon name={icons.pencil}/>"Change rhyme"
+      </button>
+    </header>
+    for i, row in @pages[@page] key i {
+      <div class="line">
+        for position in row { <Syllable position={position}/> }
+      </div>
+    }
+    if @pages.size > 1 {
+      <small class="muted">"Page {@page + 1} of {@pages.size}"</small>
+    }
+    if @is_editing { <RhymeEditor on.close={@is_editing = false}/> }
+  </section>
+}
+
+view Syllable(position: Int) {
+  syllable = play.game.rhyme.syllables.get(position) else return
+  seat = @verse.melody[position]
+  note = play.game.note_of(seat)
+
+  <span
+    class="syllable"
+    class.sung={position < @sung}
+    class.last={position == @count.rhyme_length - 1}
+    aria-current={position == @sung}
+    style.--hue={notes.hue(note)}
+    style.--height={notes.height(note)}
+  >
+    <span class="staff" aria-hidden="true">
+      <span class="bead">{notes.name(note)}</span>
+    </span>
+    <span class="word">
+      {syllable.text} if not syllable.ends_word { "-" }
+    </span>
+  </span>
+}
