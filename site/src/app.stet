@@ -1,5 +1,6 @@
 import icons { Icon }
 import ./choir { Choir }
+import ./favorite { Favorite }
 import ./keys { Keys }
 import ./lyrics { Lyrics }
 import ./play
@@ -27,6 +28,9 @@ view Page() {
       <Keys/>
       <button on.click={play.start_over()}>"Start over"</button>
     </div>
-    <div class="panels"><Lyrics/></div>
+    <div class="panels">
+      <Lyrics/>
+      <Favorite/>
+    </div>
   </main>
 }

@@ -5,6 +5,7 @@
 .eyes { stroke: #21151a; stroke-width: 4.4; }
 .line { stroke: #21151a; stroke-width: 1.8; }
 .shirt { fill: oklch(0.76 0.15 var(--hue)); }
+.crown { fill: #ffd04a; stroke: #9c6a08; stroke-width: 1.5; stroke-linejoin: round; }
 .mouth { fill: #5d1626; }
 .note { fill: #21151a; font-size: 12px; font-weight: 700; text-anchor: middle; }
 

@@ -39,7 +39,7 @@ table arms(pose: Pose) -> Literal {
   :holding => "M-11-45Q-23-36-20-22M11-45Q23-36 20-22"
 }
 
-pub view Figure(child: Child, pose: Pose) {
+pub view Figure(child: Child, pose: Pose, is_favorite: Bool) {
   live portrait = Portrait.all[child.look]
 
   <g class="figure {pose.name}">
@@ -58,7 +58,12 @@ pub view Figure(child: Child, pose: Pose) {
       if pose == :holding {
         <path class="limb" stroke={@portrait.skin} d="M-12-17Q-34-14 6-9M12-17Q34-14-6-9"/>
       }
-      <g transform="translate(0 -68)"><Head look={child.look} pose={pose}/></g>
+      <g transform="translate(0 -68)">
+        <Head look={child.look} pose={pose}/>
+        if is_favorite {
+          <path class="crown" d="M-13-18L-17-35L-7-28L0-39L7-28L17-35L13-18Z"/>
+        }
+      </g>
     </g>
   </g>
 }

@@ -1,7 +1,7 @@
 // What plain forward counting will do from here, and where to start so that it spares a favorite.
 must not panic
 
-import ./count { Count, RhymeLength, Seat, Verse, most_children }
+import ./count { Count, RhymeLength, Seat, Tap, Verse, most_children }
 
 // The child who'll be left singing if every tap from now on is a forward one.
 pub fn last_singer(count: Count) -> Seat {
@@ -18,6 +18,12 @@ pub fn suggested_start(count: Count, favorite: Seat) -> Seat? {
 
   place = try count.singers.find(favorite)
   count.singers[moved(count, place, -lead(count))]
+}
+
+// Whether this tap, followed by forward ones, leaves the favorite singing.
+pub fn spares(count: Count, tap: Tap, favorite: Seat) -> Bool {
+  var ahead = copy count
+  ahead.tap(tap) is not none and last_singer(ahead) == favorite
 }
 
 // The verse that's under way, as it'll be if the rest of its taps are forward ones. Once the count

@@ -1,4 +1,4 @@
-import ./count { RingSize, Tap }
+import ./count { RingSize }
 
 test "the forecast matches answers that are known" {
   expect last_singer(Count(5, 3)) == 3

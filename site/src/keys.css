@@ -15,6 +15,8 @@
 
 strong { display: flex; align-items: center; gap: 7px; font-size: 1.2rem; }
 .landing { max-width: 100%; overflow: hidden; text-overflow: ellipsis; white-space: nowrap; }
+.crown { position: absolute; top: 7px; left: 10px; }
+.crown :global(svg) { fill: #ffd04a; }
 .cap { position: absolute; top: 7px; right: 9px; }
 .cap :global(kbd kbd) { border: 0; border-radius: 5px; background: #fff9; color: #21151a; }
 

@@ -2,6 +2,7 @@
 import icons { Icon }
 import widgets/shortcuts
 import ./count { Tap }
+import ./forecast
 import ./notes
 import ./play
 
@@ -40,6 +41,8 @@ pub view Keys() {
 view Key(tap: Tap, children: view()) {
   live landing = play.game.count.landing_of(tap)
   live hue = @landing.map(seat => notes.hue(play.game.note_of(seat))) else 0
+  live spares_favorite =
+    play.game.favorite is some(favorite) and forecast.spares(play.game.count, tap, favorite)
 
   <button
     class="key plain {tap.name}"
@@ -53,7 +56,15 @@ view Key(tap: Tap, children: view()) {
     <strong>children() {label(tap)}</strong>
     <span class="landing" id="landing-{tap.name}">
       if @landing is some(seat) { "to {play.game.name_of(seat)}" }
+      if @spares_favorite {
+        <span class="sr-only">", which keeps your favorite on course"</span>
+      }
     </span>
+    if @spares_favorite {
+      <span class="crown" title="This key keeps your favorite on course">
+        <Icon name={icons.crown}/>
+      </span>
+    }
     <span class="cap"><shortcuts.KeyCaps keys={letter(tap)}/></span>
   </button>
 }

@@ -27,6 +27,14 @@ pub fn start_over() {
   rest_hand()
 }
 
+pub fn start_from(seat: Seat) {
+  before = @game.count.next_singer()
+  @game.start_from(seat)
+  if @game.count.next_singer() != before { rest_hand() }
+}
+
+pub fn set_favorite(seat: Seat?) { @game.set_favorite(seat) }
+
 pub fn set_rhyme(rhyme: Rhyme) {
   if rhyme == @game.rhyme { return }
   @game.set_rhyme(rhyme)

@@ -12,6 +12,9 @@
 
 .glow circle { fill: oklch(0.82 0.15 var(--hue)); opacity: 0.22; transform-origin: 0 -38px; }
 
+.flag path { fill: #ffd04a; stroke: #ffd04a; stroke-width: 3; stroke-linejoin: round; }
+.flag text { fill: #2b1d2e; font-size: 15px; font-weight: 700; text-anchor: middle; }
+
 .way path {
   fill: none; stroke: #fffbe877; stroke-width: 5; stroke-linecap: round; stroke-linejoin: round;
 }

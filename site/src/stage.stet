@@ -63,8 +63,19 @@ view Singer(seat: Seat, child: Child) {
       </g>
     }
     <ellipse class="shadow" rx="30" ry="9"/>
-    <Figure child={child} pose={@pose}/>
+    if play.game.suggested_start() == seat and not play.game.count.is_over() { <Flag/> }
+    <Figure child={child} pose={@pose} is_favorite={play.game.favorite == seat}/>
     <text class="name" y="27">{child.label()}</text>
+  </g>
+}
+
+view Flag() {
+  <g class="flag" transform="translate(38 0)">
+    <path d="M0 0V-84"/>
+    <path d="M0-84H54L46-72L54-60H0Z"/>
+    <text x="24" y="-67">
+      if play.game.count.has_begun() { "here" } else { "start" }
+    </text>
   </g>
 }
 

@@ -1,4 +1,5 @@
 // The sentences that the page says about a game.
+import ./forecast
 import ./game { Game }
 import ./notes
 
@@ -15,5 +16,21 @@ pub fn news(game: Game) -> Text {
     "Whoever gets the last syllable is out."
   } else {
     "Tap Forward once for each syllable."
+  }
+}
+
+pub fn advice(game: Game) -> Text {
+  favorite = game.favorite else return "Pick a favorite, and a flag will show where to start."
+  name = game.name_of(favorite)
+  start = game.suggested_start() else return "{name} is out. Pick someone else, or start over."
+  if game.count.is_over() { return "You did it! {name} has the last note." }
+
+  starter = game.name_of(start)
+  step = if game.count.has_begun() { "Go to {starter} next" } else { "Start on {starter}" }
+  last = forecast.last_singer(game.count)
+  if last == favorite {
+    "On course. {step} and keep tapping Forward, and {name} will be left."
+  } else {
+    "{step} to leave {name} singing. As it stands, {game.name_of(last)} will be left."
   }
 }

@@ -1,0 +1,44 @@
+// Choosing a favorite, and the advice on where to start counting.
+import icons { Icon }
+import ./count { Seat }
+import ./figure { Head }
+import ./game { Child }
+import ./notes
+import ./play
+import ./words
+
+pub view Favorite() {
+  <section class="card" tabindex="-1">
+    <header><h2>"Who should be left singing?"</h2></header>
+    <div class="faces" role="group" aria-label="Favorite">
+      for seat, child in play.game.children key seat { <Face seat={Seat(seat)} child={child}/> }
+    </div>
+    <div class="advice">
+      <p>{words.advice(play.game)}</p>
+      if play.game.suggested_start() is some(start) and start != play.game.count.next_singer() {
+        <button class="primary" on.click={play.start_from(start)}>
+          <Icon name={icons.flag}/>"Move the hand"
+        </button>
+      }
+    </div>
+  </section>
+}
+
+view Face(seat: Seat, child: Child) {
+  live is_favorite = play.game.favorite == seat
+  live is_out = not play.game.count.singers.has(seat)
+
+  <button
+    class="face plain"
+    class.out={@is_out}
+    style.--hue={notes.hue(child.note)}
+    aria-label="Favorite {child.label()}"
+    aria-pressed={@is_favorite}
+    on.click={play.set_favorite(if @is_favorite { none } else { seat })}
+  >
+    <svg viewBox="-36 -38 72 72" aria-hidden="true">
+      <Head look={child.look} pose={if @is_out { :holding } else { :waiting }}/>
+    </svg>
+    <span>{child.label()}</span>
+  </button>
+}
