@@ -9,5 +9,5 @@
 
 .card { display: grid; gap: 8px; margin: 0; padding: 12px 16px 14px; border-radius: 18px; }
 .card > header { display: flex; flex-wrap: wrap; align-items: center; gap: 4px 10px; }
-.card > header > h2 { margin: 0; font-size: 1.2rem; }
+.card > header > h2 { margin: 0; font: 700 1.25rem var(--font-heading); }
 .card p { margin: 0; }

@@ -4,6 +4,7 @@ import ./favorite { Favorite }
 import ./keys { Keys }
 import ./lyrics { Lyrics }
 import ./play
+import ./ring_editor { RingEditor }
 import ./sound
 import ./stage { Stage }
 import ./synth { Synth }
@@ -31,6 +32,7 @@ view Page() {
     <div class="panels">
       <Lyrics/>
       <Favorite/>
+      <RingEditor/>
     </div>
   </main>
 }

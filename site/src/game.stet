@@ -73,6 +73,10 @@ pub fn Game.set_note(edit self, seat: Seat, note: Note) {
   @children[seat].note = note
 }
 
+pub fn Game.is_tuned_to(self, tuning: Tuning) -> Bool {
+  @children.map(child => child.note) == tuning.notes[..@children.size]
+}
+
 pub fn Game.retune(edit self, tuning: Tuning) {
   claim identical(@count, old @count)
 

@@ -4,15 +4,17 @@
 .syllable { flex: 1 1 0; min-width: min-content; border-radius: 8px; text-align: center; }
 .syllable[aria-current="true"] { background: color-mix(in oklab, var(--primary) 14%, transparent); }
 
+/* These are the five lines of a treble staff, on which a step is 3px. */
 .staff {
-  position: relative; display: block; height: 54px;
-  background: repeating-linear-gradient(var(--border) 0 1px, transparent 1px 9px) 0 8px / 100% 37px no-repeat;
+  position: relative; display: block; height: 60px;
+  background: repeating-linear-gradient(var(--border) 0 1px, transparent 1px 6px)
+    0 21px / 100% 25px no-repeat;
 }
 
 .bead {
-  position: absolute; left: 50%; bottom: calc(var(--height) * 34px); translate: -50%;
+  position: absolute; left: 50%; bottom: calc(var(--step) * 3px); translate: -50%;
   min-width: 29px; border: 2px solid oklch(0.72 0.15 var(--hue)); border-radius: 10px;
-  background: var(--card); font-size: 10.5px; font-weight: 700; line-height: 16px;
+  background: var(--card); font-size: 10.5px; font-weight: 700; line-height: 13px;
   transition: bottom 0.25s, background 0.1s;
 }
 

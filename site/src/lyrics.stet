@@ -53,7 +53,7 @@ view Syllable(position: Int) {
     class.last={position == @count.rhyme_length - 1}
     aria-current={position == @sung}
     style.--hue={notes.hue(note)}
-    style.--height={notes.height(note)}
+    style.--step={notes.step(note)}
   >
     <span class="staff" aria-hidden="true">
       <span class="bead">{notes.name(note)}</span>

@@ -3,6 +3,7 @@ import ./choir { Choir }
 import ./count { Seat, Tap }
 import ./game { Game }
 import ./layout
+import ./notes { Note, Tuning }
 import ./rhyme { Rhyme }
 import ./sound
 
@@ -11,6 +12,9 @@ pub data Sung { seat: Seat, syllable: Text }
 
 pub var game = Game.first()
 pub var latest: Sung? = none
+
+// The child whom the ring's editor shows.
+pub var selected: Seat = 0
 pub var hand_laps = resting_laps(@game)
 
 pub fn tap(kind: Tap) {
@@ -38,6 +42,34 @@ pub fn set_favorite(seat: Seat?) { @game.set_favorite(seat) }
 pub fn set_rhyme(rhyme: Rhyme) {
   if rhyme == @game.rhyme { return }
   @game.set_rhyme(rhyme)
+  rest_hand()
+}
+
+pub fn select(seat: Seat) { @selected = seat }
+
+pub fn select_neighbor(step: Int) {
+  @selected = (@selected + step).floor_mod(@game.children.size)
+}
+
+pub fn rename(name: Str) { @game.rename(@selected, name) }
+
+// A child who is still in tries the note out. One who is out is heard in the chord instead.
+pub fn set_note(note: Note) {
+  @game.set_note(@selected, note)
+  if @game.count.singers.has(@selected) { sound.sing(@selected, "la") }
+}
+
+pub fn retune(tuning: Tuning) { @game.retune(tuning) }
+
+pub fn add_child() {
+  @game.add_child()
+  @selected = @game.children.size - 1
+  rest_hand()
+}
+
+pub fn remove_child() {
+  @game.remove_child(@selected)
+  @selected = min(@selected, @game.children.size - 1)
   rest_hand()
 }
 

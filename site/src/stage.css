@@ -1,7 +1,9 @@
 .stage { display: block; width: 100%; border-radius: 20px; user-select: none; }
 .path { fill: none; stroke: #fff3c426; stroke-width: 46; }
 
-.child { transition: translate 0.7s ease-in-out, scale 0.7s; }
+.child { cursor: pointer; outline: none; transition: translate 0.7s ease-in-out, scale 0.7s; }
+.child:hover .name, .child[aria-pressed="true"] .name { fill: #2b1d2e; stroke: #fffbe8; stroke-width: 7; }
+.child:focus-visible .shadow { stroke: #ffd04a; stroke-width: 6; }
 .shadow { fill: #10281c55; stroke: transparent; stroke-width: 3; transition: stroke 0.15s; }
 .next .shadow { stroke: #fffbe8; }
 
@@ -10,6 +12,7 @@
   font-size: 16px; font-weight: 700; text-anchor: middle;
 }
 
+.glow { pointer-events: none; }
 .glow circle { fill: oklch(0.82 0.15 var(--hue)); opacity: 0.22; transform-origin: 0 -38px; }
 
 .flag path { fill: #ffd04a; stroke: #ffd04a; stroke-width: 3; stroke-linejoin: round; }
@@ -20,6 +23,7 @@
 }
 
 .hand { transition: rotate 0.16s ease-out; stroke: #3b2a3a; stroke-width: 3; stroke-linejoin: round; }
+.hand > * { translate: 6px 0; }
 .glove { fill: #fffbe8; }
 .knuckles { fill: none; stroke-width: 2; stroke-linecap: round; }
 .cuff { fill: #e2574c; }

@@ -27,6 +27,11 @@ fn pose_of(seat: Seat) -> Pose {
   if play.game.count.is_over() or play.latest?.seat == seat { :singing } else { :waiting }
 }
 
+fn open_editor(seat: Seat) {
+  play.select(seat)
+  Window.scroll_into_view("ring-editor")
+}
+
 pub view Stage() {
   <svg
     class="stage"
@@ -53,6 +58,13 @@ view Singer(seat: Seat, child: Child) {
     class="child"
     class.out={@pose == :holding}
     class.next={@is_next}
+    role="button"
+    tabindex="0"
+    aria-label="{child.label()}, {notes.name(child.note)}{if @pose == :holding { ", out" } else { "" }}"
+    aria-pressed={play.selected == seat}
+    on.click={open_editor(seat)}
+    on.keydown.enter={open_editor(seat)}
+    on.keydown.space.prevent={open_editor(seat)}
     style.translate="{@place.x}px {@place.y}px"
     style.scale={if play.game.count.is_over() and @pose == :singing { 1.6 } else { @scale }}
   >

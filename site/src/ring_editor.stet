@@ -1,0 +1,64 @@
+// Changes the selected child's name and note, and who is in the ring.
+import icons { Icon }
+import ./game { Child, longest_name }
+import ./notes { Tuning }
+import ./piano { Piano }
+import ./play
+
+pub view RingEditor() {
+  <section class="card" id="ring-editor" tabindex="-1">
+    <header>
+      <h2>"Give each child a note"</h2>
+      <button class="small" disabled={not play.game.can_add()} on.click={play.add_child()}>
+        <Icon name={icons.plus}/>"Add a child"
+      </button>
+    </header>
+    <ChildEditor child={play.game.children[play.selected]}/>
+    <div class="tunings" role="group" aria-label="Tune the whole ring">
+      <span class="muted">"Tune them all"</span>
+      for tuning in Tuning.all {
+        <button
+          class="small ghost"
+          aria-pressed={play.game.is_tuned_to(tuning)}
+          on.click={play.retune(tuning)}
+        >
+          {tuning.label}
+        </button>
+      }
+    </div>
+    if play.game.is_under_way() {
+      <small class="muted">
+        "Children can join or leave once the count is over, or if you start over."
+      </small>
+    }
+  </section>
+}
+
+view ChildEditor(child: Child) {
+  live can_start = play.game.count.singers.has(play.selected) and not play.game.count.is_over()
+
+  <div class="who">
+    <button class="icon ghost" aria-label="Previous child" on.click={play.select_neighbor(-1)}>
+      <Icon name={icons.chevron_left}/>
+    </button>
+    <input
+      aria-label="Name"
+      autocomplete="off"
+      maxlength={longest_name}
+      placeholder={child.label()}
+      value={child.name}
+      on.input={play.rename(value)}
+      on.keydown.enter={Window.focus("ring-editor")}
+    />
+    <button class="icon ghost" aria-label="Next child" on.click={play.select_neighbor(1)}>
+      <Icon name={icons.chevron_right}/>
+    </button>
+    <button class="small" disabled={not @can_start} on.click={play.start_from(play.selected)}>
+      "Count from here"
+    </button>
+    <button class="small" disabled={not play.game.can_remove()} on.click={play.remove_child()}>
+      "Remove"
+    </button>
+  </div>
+  <Piano chosen={child.note} on.pick={play.set_note(value)}/>
+}
