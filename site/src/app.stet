@@ -1,4 +1,5 @@
 import icons { Icon }
+import ./autoplay { Transport }
 import ./choir { Choir }
 import ./favorite { Favorite }
 import ./keys { Keys }
@@ -27,7 +28,7 @@ view Page() {
         <p class="news" role="status">{words.news(play.game)}</p>
       </div>
       <Keys/>
-      <button on.click={play.start_over()}>"Start over"</button>
+      <Transport/>
     </div>
     <div class="panels">
       <Lyrics/>

@@ -1,5 +1,6 @@
 // The rhyme, with this verse's tune above its syllables.
 import icons { Icon }
+import ./autoplay
 import ./forecast
 import ./notes
 import ./play
@@ -20,13 +21,18 @@ pub view Lyrics() {
   live verse_count = @count.ring_size - 1
   live verse_number = min(@count.verses.size + 1, @verse_count)
 
+  fn open_editor() {
+    autoplay.stop()
+    @is_editing = true
+  }
+
   <section class="card">
     <header>
       <h2>"The rhyme"</h2>
       <span class="progress muted">
         "Verse {@verse_number} of {@verse_count} · {@sung} of {@count.rhyme_length} sung"
       </span>
-      <button class="small" on.click={@is_editing = true}>
+      <button class="small" on.click={open_editor()}>
         <Icon name={icons.pencil}/>"Change rhyme"
       </button>
     </header>

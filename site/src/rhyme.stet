@@ -37,6 +37,11 @@ pub fn Rhyme.rows(self) -> List<List<Int>> {
   rows
 }
 
+// Singers take a breath between lines, and a longer one between verses.
+pub fn Rhyme.beats_before(self, position: Int) -> Int {
+  if position == 0 { 3 } else if @syllables[position - 1].ends_line { 2 } else { 1 }
+}
+
 pub fn Problem.advice(self) -> Text {
   match self {
     :no_syllables => "Type at least one syllable."

@@ -15,6 +15,7 @@ expect Rhyme("a".repeat(2001)) fails :too_much_text
 expect Rhyme("a-b c\n\nd").syllables.map(it => it.ends_word) == [false, true, true, true]
 expect Rhyme("a-b c\n\nd").rows() == [[0, 1, 2], [3]]
 expect Rhyme("a b c d e f g h i").rows() == [[0, 1, 2, 3, 4], [5, 6, 7, 8]]
+expect [0, 1, 2].map(position => Rhyme("a-b\nc").beats_before(position)) == [3, 1, 2]
 
 type Gap = space | hyphen | new_line | stray_dash
 

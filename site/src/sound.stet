@@ -12,7 +12,7 @@ const closing_chord = 3s
 const solo_length = 4500ms
 
 pub var is_on = true
-var is_tab_visible = true
+pub var is_tab_visible = true
 var has_chord_ended = false
 
 live is_audible = @is_on and @is_tab_visible

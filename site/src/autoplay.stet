@@ -1,0 +1,47 @@
+// Taps Forward in time, while the player is free to put in skips and reversals.
+import icons { Icon }
+import ./play
+import ./sound
+
+var is_playing = false
+var beats_a_minute = 200
+
+pub fn stop() { @is_playing = false }
+
+fn start() {
+  if play.game.count.is_over() { play.start_over() }
+  @is_playing = true
+  play.tap(:forward)
+}
+
+// A tap of the player's takes the place of a beat, so the wait starts again after every syllable.
+task keep_time {
+  run while @is_playing
+  restart on play.game.count.syllables_sung(), sound.is_tab_visible
+
+  if play.game.count.is_over() or not sound.is_tab_visible { return stop() }
+  await sleep(1m / @beats_a_minute * play.game.rhyme.beats_before(play.game.count.melody.size))
+  play.tap(:forward)
+}
+
+pub view Transport() {
+  <div class="transport">
+    <button class="play" on.click={if @is_playing { stop() } else { start() }}>
+      <Icon name={if @is_playing { icons.pause } else { icons.play }}/>
+      if @is_playing { "Pause" } else { "Sing it for me" }
+    </button>
+    <label>
+      "Tempo"
+      <input type="range" min="80" max="480" step="20" value={edit @beats_a_minute}/>
+    </label>
+    <button
+      class.primary={play.game.count.is_over()}
+      on.click={
+        stop()
+        play.start_over()
+      }
+    >
+      <Icon name={icons.rotate_ccw}/>"Start over"
+    </button>
+  </div>
+}
