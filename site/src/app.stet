@@ -6,6 +6,7 @@ import ./keys { Keys }
 import ./lyrics { Lyrics }
 import ./play
 import ./ring_editor { RingEditor }
+import ./song { Song }
 import ./sound
 import ./stage { Stage }
 import ./synth { Synth }
@@ -35,5 +36,6 @@ view Page() {
       <Favorite/>
       <RingEditor/>
     </div>
+    <Song/>
   </main>
 }
