@@ -5,6 +5,7 @@ main {
 
 .masthead { grid-column: 1 / -1; display: flex; flex-wrap: wrap; align-items: center; gap: 0 16px; }
 .masthead h1, .masthead p { margin: 0; }
+.tools { display: flex; flex-wrap: wrap; gap: 6px; margin-left: auto; }
 
 .playground, .panels { display: grid; grid-template-columns: minmax(0, 1fr); gap: 12px; }
 .scene { position: relative; }

@@ -1,4 +1,5 @@
 import icons { Icon }
+import widgets/toasts
 import ./autoplay { Transport }
 import ./choir { Choir }
 import ./favorite { Favorite }
@@ -6,6 +7,7 @@ import ./keys { Keys }
 import ./lyrics { Lyrics }
 import ./play
 import ./ring_editor { RingEditor }
+import ./saving { Sharing }
 import ./song { Song }
 import ./sound
 import ./stage { Stage }
@@ -19,9 +21,12 @@ view Page() {
     <header class="masthead">
       <h1>"Counting Rhyme Keys"</h1>
       <p class="muted">"A song that changes each time someone is counted out"</p>
-      <button class="ghost end" aria-pressed={sound.is_on} on.click={sound.toggle()}>
-        <Icon name={if sound.is_on { icons.volume_2 } else { icons.volume_x }}/>"Sound"
-      </button>
+      <div class="tools">
+        <Sharing/>
+        <button class="ghost" aria-pressed={sound.is_on} on.click={sound.toggle()}>
+          <Icon name={if sound.is_on { icons.volume_2 } else { icons.volume_x }}/>"Sound"
+        </button>
+      </div>
     </header>
     <div class="playground">
       <div class="scene">
@@ -37,5 +42,6 @@ view Page() {
       <RingEditor/>
     </div>
     <Song/>
+    <toasts.ToastList/>
   </main>
 }

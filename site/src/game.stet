@@ -1,6 +1,7 @@
 // A game is a rhyme, a ring of children and the count that's going round them.
+import json { Json }
 import unicode
-import ./count { Count, Seat, Tap, fewest_children, most_children }
+import ./count { Count, RingSize, Seat, Tap, fewest_children, most_children }
 import ./forecast
 import ./notes { Note, Tuning }
 import ./rhyme { Rhyme, classics }
@@ -13,7 +14,7 @@ const stock_names: List<Text> = [
 ]
 
 pub type Look = Int where 0 <= it < most_children
-pub data Child { name: Text, note: Note, look: Look }
+pub data Child is Json { name: Text, note: Note, look: Look }
 
 // A name is kept as it was typed, so it may be blank or too long to draw.
 pub fn Child.label(self) -> Text {
@@ -34,6 +35,22 @@ pub fn Game.first() -> Game {
   rhyme = Rhyme(classics[0].source) catch _ { panic("the classics are all rhymes") }
   children = List.filled_by(7, seat => stock_child(Look(seat), Tuning.playground.notes[seat]))
   Game { count: Count(7, rhyme.length()), rhyme, children }
+}
+
+// What's saved, and what goes in a link.
+pub data Setup is Json { rhyme: Text, children: List<Child>, favorite: Seat? = none }
+
+pub fn Game.setup(self) -> Setup {
+  Setup { rhyme: @rhyme.source, children: @children, favorite: @favorite }
+}
+
+// Returns none if the setup has no rhyme, or too few or too many children.
+pub fn Game.from(setup: Setup) -> Game? {
+  rhyme = Rhyme(setup.rhyme) catch _ { return none }
+  size = try RingSize.of(setup.children.size)
+  var game = Game { count: Count(size, rhyme.length()), rhyme, children: setup.children }
+  game.set_favorite(setup.favorite)
+  game
 }
 
 fn stock_child(look: Look, note: Note) -> Child { Child { name: stock_names[look], note, look } }

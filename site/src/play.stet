@@ -5,12 +5,13 @@ import ./game { Game }
 import ./layout
 import ./notes { Note, Tuning }
 import ./rhyme { Rhyme }
+import ./saving
 import ./sound
 
 // The syllable that was sung last, and who sang it.
 pub data Sung { seat: Seat, syllable: Text }
 
-pub var game = Game.first()
+pub var game = saving.opening_game()
 pub var latest: Sung? = none
 
 // The child whom the ring's editor shows.
@@ -24,6 +25,12 @@ pub fn tap(kind: Tap) {
   sound.sing(seat, syllable)
   target = layout.laps_of(seat, @game.count.ring_size)
   @hand_laps = layout.swing(@hand_laps, target, @game.count.direction)
+}
+
+pub fn load(take loaded: Game) {
+  @game = loaded
+  @selected = min(@selected, @game.children.size - 1)
+  rest_hand()
 }
 
 pub fn start_over() {

@@ -74,7 +74,7 @@ fn is_mark(c: Char) -> Bool { c is '-' | '\u{2010}' | '\u{2011}' | '–' | '·' 
 
 fn can_be_sung(piece: Str) -> Bool {
   for c in piece.chars {
-    if unicode.is_letter(c) or unicode.is_digit(c) { return true }
+    if unicode.is_letter(c) or unicode.is_digit(c) or c == '&' { return true }
   }
 
   false

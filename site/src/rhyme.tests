@@ -4,6 +4,7 @@ expect texts("Tin-ker, tai-lor\r\nspy") == ["Tin", "ker,", "tai", "lor", "spy"]
 expect texts("  -one--two-  - three ") == ["one", "two", "three"]
 expect texts("… un , deux !") == ["un,", "deux!"]
 expect texts("co·lé‧gram\u{a0}1 ど-れ") == ["co", "lé", "gram", "1", "ど", "れ"]
+expect texts("fish & chips") == ["fish", "&", "chips"]
 expect classics.map(classic => texts(classic.source).size) == [14, 8, 16, 27, 20]
 
 expect Rhyme("") fails :no_syllables

@@ -1,0 +1,71 @@
+// Keeps the rhyme, the ring and the favorite, and shares them by a link. A count isn't kept.
+import browser
+import icons { Icon }
+import json
+import router
+import storage
+import widgets/toasts
+import ./game { Game, Setup }
+import ./play
+
+live saved = storage.slot("setup", Game.first().setup(), on.outside_change: follow_other_tab())
+live setup = play.game.setup()
+
+// Changes to a ring that came in a link go back into the address, so that a friend's link never
+// replaces the player's own rhyme.
+var is_shared = linked_game() is not none
+
+pub fn opening_game() -> Game { linked_game() else own_game() }
+
+fn own_game() -> Game { Game.from(@saved.value) else Game.first() }
+
+fn linked_game() -> Game? {
+  Game.from(try json.try_decode<Setup>(try router.query("ring")))
+}
+
+fn follow_other_tab() {
+  if not @is_shared and not play.game.count.has_begun() { play.load(own_game()) }
+}
+
+task save {
+  restart on @setup
+
+  if @is_shared {
+    router.replace("?ring={json.encode(@setup)}")
+  } else if @setup != own_game().setup() {
+    @saved.set(@setup)
+  }
+}
+
+task report_damaged_link {
+  if router.query("ring") is none or @is_shared { return }
+  router.replace("?")
+  toasts.show("That link is damaged, so here's your own ring.", kind: :warning)
+}
+
+fn leave_shared_ring() {
+  @is_shared = false
+  router.replace("?")
+  play.load(own_game())
+}
+
+action copy_link() {
+  skip if running
+
+  link = URL(window.location.href)
+  link.search_params.set("ring", json.encode(@setup))
+  if await Clipboard.write(link.href) {
+    toasts.show("Copied a link to this rhyme and ring.", kind: :success)
+  } else {
+    toasts.show("This browser wouldn't copy the link.", kind: :error)
+  }
+}
+
+pub view Sharing() {
+  if @is_shared {
+    <button class="ghost" on.click={leave_shared_ring()}>
+      <Icon name={icons.house}/>"Back to my own ring"
+    </button>
+  }
+  <button class="ghost" on.click={copy_link()}><Icon name={icons.link}/>"Copy link"</button>
+}

@@ -1,0 +1,76 @@
+import test_tabs { BrowserTab, css, open_blank_tab, open_tab }
+import ./choir { Choir }
+import ./helpers { SilentChoir, forward, use_rhyme }
+
+with test_tabs
+
+fn lyrics(tab: BrowserTab) -> Text { tab.texts(css(".word")).join(" ") }
+
+// This has the real synth, since the chord is released as the page unloads, and a page that's
+// unloading can't reach a fake.
+test "a reload keeps the rhyme, the ring and the favorite, and starts a new count" {
+  set_time_limit(2m)
+  tab = open_tab("/")
+  use_rhyme(tab, "one two")
+  tab.type("Name", "Zoë")
+  tab.click("B4")
+  tab.click("Favorite Dev")
+  forward(tab, 2)
+  tab.reload()
+  expect lyrics(tab) == "one two" and tab.is_visible("Zoë, B4")
+  expect tab.texts(css(".child:has(.crown) .name")) == ["Dev"]
+  expect tab.count(css(".child.out")) == 0
+}
+
+test "a friend's link plays their ring, and leaves mine alone" {
+  theirs = open_tab("/", browser: "friend")
+  use_rhyme(theirs, "fish & chips #1")
+  theirs.click("Copy link")
+  link = theirs.copied() else panic("nothing was copied")
+  (_, query) = link.cut('?')
+
+  mine = open_tab("/")
+  use_rhyme(mine, "my own")
+  mine.visit("/?{query else ""}")
+  expect lyrics(mine) == "fish & chips #1"
+  mine.type("Name", "Pip")
+  mine.reload()
+  expect mine.is_visible("Pip, C4")
+  mine.click("Back to my own ring")
+  expect lyrics(mine) == "my own" and mine.is_visible("Ada, C4")
+  mine.reload()
+  expect lyrics(mine) == "my own"
+}
+
+test "a damaged link says so" {
+  tab = open_tab("/?ring=%7Boops")
+  expect tab.is_visible("That link is damaged, so here's your own ring.")
+  expect tab.count(css(".child")) == 7
+}
+
+test "a saved ring that breaks the rules gives way to the first one" {
+  child = `{"name":"A","note":60,"look":0}`
+  tab = open_blank_tab()
+  tab.store(
+    :local,
+    "setup",
+    each(
+      "nonsense",
+      "\{\"rhyme\":\"la\",\"children\":[{child}]}",
+      "\{\"rhyme\":\"-\",\"children\":[{child},{child}]}",
+      "\{\"rhyme\":\"la\",\"children\":[{child},{child.replace("60", "5")}]}",
+    ),
+  )
+  tab.visit("/")
+  expect tab.count(css(".child")) == 7
+}
+
+test "another tab's changes are followed, but not during a count" with Choir = SilentChoir {} {
+  first = open_tab("/")
+  second = open_tab("/")
+  use_rhyme(first, "one two")
+  expect lyrics(second) == "one two"
+  forward(second, 1)
+  use_rhyme(first, "three four")
+  expect lyrics(second) == "one two" and lyrics(first) == "three four"
+}
