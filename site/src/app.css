@@ -1,6 +1,8 @@
+/* The picture is as large as it can be while its keys still fit in the window. */
 main {
-  display: grid; grid-template-columns: minmax(0, 3fr) minmax(380px, 2fr); gap: 12px 20px;
-  align-items: start; max-width: 1260px; margin: 0 auto; padding: 12px 24px 40px;
+  --picture: clamp(480px, (100dvh - 230px) * 1.29, 960px);
+  display: grid; grid-template-columns: minmax(0, var(--picture)) minmax(430px, 1fr); gap: 12px 20px;
+  align-items: start; max-width: calc(var(--picture) + 560px); margin: 0 auto; padding: 12px 24px 40px;
 }
 
 .masthead { grid-column: 1 / -1; display: flex; flex-wrap: wrap; align-items: center; gap: 0 16px; }
@@ -8,6 +10,7 @@ main {
 .tools { display: flex; flex-wrap: wrap; gap: 6px; margin-left: auto; }
 
 .playground, .panels { display: grid; grid-template-columns: minmax(0, 1fr); gap: 12px; }
+.legend { margin: 0; font-size: 0.85rem; }
 .scene { position: relative; }
 
 .news {
@@ -16,11 +19,13 @@ main {
   font: 600 1.15rem var(--font-heading); white-space: nowrap; pointer-events: none;
 }
 
-@media (max-width: 900px) {
-  main { grid-template-columns: minmax(0, 1fr); }
+@media (max-width: 960px) {
+  main { grid-template-columns: minmax(0, 1fr); max-width: 720px; }
+  .masthead p { display: none; }
 }
 
 @media (max-width: 600px) {
   main { padding-inline: 12px; }
+  .masthead h1 { font-size: 1.3rem; }
   .news { top: 2%; padding: 2px 12px; font-size: 0.9rem; }
 }

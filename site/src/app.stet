@@ -23,8 +23,14 @@ view Page() {
       <p class="muted">"A song that changes each time someone is counted out"</p>
       <div class="tools">
         <Sharing/>
-        <button class="ghost" aria-pressed={sound.is_on} on.click={sound.toggle()}>
-          <Icon name={if sound.is_on { icons.volume_2 } else { icons.volume_x }}/>"Sound"
+        <button
+          class="ghost"
+          aria-label="Sound"
+          aria-pressed={sound.is_on}
+          on.click={sound.toggle()}
+        >
+          <Icon name={if sound.is_on { icons.volume_2 } else { icons.volume_x }}/>
+          <span class="wide-only">"Sound"</span>
         </button>
       </div>
     </header>
@@ -35,6 +41,9 @@ view Page() {
       </div>
       <Keys/>
       <Transport/>
+      <p class="legend muted">
+        "Each key sings one syllable. Skip hops over a child, and Reverse turns the count round."
+      </p>
     </div>
     <div class="panels">
       <Lyrics/>

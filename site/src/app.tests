@@ -46,3 +46,41 @@ test "the count stops when one child is left" {
   expect tab.texts(css(".news")) == ["Ada is left singing!"]
   expect tab.count(css(".child.out")) == 6 and tab.is_disabled("Forward")
 }
+
+test "the hand swings to each singer, the way that the count is going" {
+  set_time_limit(2m)
+  tab = open_tab("/")
+  tab.click("Add a child")
+  forward(tab, 3)
+  expect tab.attribute(css(".hand"), "style") == "rotate: 90deg;"
+  forward(tab, 6)
+  expect tab.attribute(css(".hand"), "style") == "rotate: 360deg;"
+  tab.press("r")
+  forward(tab, 1)
+  expect tab.attribute(css(".hand"), "style") == "rotate: 270deg;"
+}
+
+test "the largest ring and the longest rhyme fit a phone" {
+  set_time_limit(2m)
+  tab = open_tab("/")
+  tab.resize(340, 700)
+  for _ in 0..5 { tab.click("Add a child") }
+  tab.type("Name", "WWWWWWWWWWWW")
+  tab.click("Change rhyme")
+  tab.type("Your rhyme", "W")
+  tab.paste("Your rhyme", "{"o".repeat(60)} {"la ".repeat(119)}")
+  tab.click("Use this rhyme")
+  tab.click("Favorite WWWWWWWWWWWW")
+  tab.click("Reverse")
+  expect tab.texts(css(".progress")) == ["Verse 1 of 11 · 1 of 120 sung"]
+  expect not tab.overflows_horizontally(css("html"))
+  expect not tab.overflows_horizontally(css(".card"))
+}
+
+test "the keys are in sight on a small laptop" {
+  set_time_limit(2m)
+  tab = open_tab("/")
+  tab.resize(1366, 640)
+  keys = tab.bounding_box(css(".keys"))
+  expect keys.y + keys.height <= 640.0
+}

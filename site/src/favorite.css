@@ -1,7 +1,8 @@
 .faces { display: grid; grid-template-columns: repeat(auto-fit, minmax(42px, 1fr)); gap: 4px; }
 
 .face {
-  display: grid; justify-items: center; gap: 2px; min-width: 0; padding: 0; font-size: 0.8rem;
+  display: grid; justify-items: center; gap: 4px; min-width: 0; padding: 6px 0 2px;
+  border-radius: 12px; font-size: 0.8rem;
 }
 
 .face svg {
@@ -16,5 +17,5 @@
 .face[aria-pressed="true"] svg { box-shadow: 0 0 0 2px var(--card), 0 0 0 5px #eab12b; }
 
 .advice { display: flex; align-items: center; gap: 12px; min-height: 3rem; }
-.advice p { flex: 1; }
+.advice p { flex: 1; overflow-wrap: anywhere; }
 .advice button { flex: none; }

@@ -20,7 +20,7 @@ test "starting at the flag leaves the favorite singing" {
   expect tab.texts(css(".progress")) == ["Verse 1 of 6 · 0 of 3 sung"]
   forward(tab, 18)
   expect tab.texts(css(".news")) == ["Bo is left singing!"]
-  expect advice(tab) == "You did it! Bo has the last note." and flagged(tab).is_empty()
+  expect advice(tab) == "Your favorite, Bo, has the last note." and flagged(tab).is_empty()
 }
 
 test "the suggestion is updated after a skip and after a reversal" {

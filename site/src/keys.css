@@ -1,4 +1,4 @@
-.keys { display: grid; grid-template-columns: 1fr 1.5fr 1fr; gap: 12px; padding-bottom: 6px; }
+.keys { display: grid; grid-template-columns: 1fr 1.2fr 1fr; gap: 12px; padding-bottom: 6px; }
 
 .key {
   position: relative; display: grid; place-content: center; justify-items: center;
@@ -17,11 +17,11 @@ strong { display: flex; align-items: center; gap: 7px; font-size: 1.2rem; }
 .landing { max-width: 100%; overflow: hidden; text-overflow: ellipsis; white-space: nowrap; }
 .crown { position: absolute; top: 7px; left: 10px; }
 .crown :global(svg) { fill: #ffd04a; }
-.cap { position: absolute; top: 7px; right: 9px; }
+.cap { position: absolute; top: 4px; right: 7px; }
 .cap :global(kbd kbd) { border: 0; border-radius: 5px; background: #fff9; color: #21151a; }
 
 @media (max-width: 600px) {
-  .keys { grid-template-columns: 1fr 1.2fr 1fr; gap: 8px; }
+  .keys { gap: 8px; }
   strong { gap: 4px; font-size: 1rem; }
   .cap { display: none; }
 }

@@ -11,7 +11,7 @@ pub data Ellipse { rx: F64, ry: F64 }
 
 pub const center = Point { x: 400.0, y: 385.0 }
 pub const ring = Ellipse { rx: 240.0, ry: 152.0 }
-pub const sidelines = Ellipse { rx: 340.0, ry: 205.0 }
+pub const sidelines = Ellipse { rx: 336.0, ry: 198.0 }
 
 pub fn laps_of(seat: Seat, size: RingSize) -> F64 { F64(seat) / F64(size) }
 

@@ -1,7 +1,7 @@
 .progress { margin-right: auto; font-size: 0.85rem; font-variant-numeric: tabular-nums; }
 
 .line { display: flex; flex-wrap: wrap; }
-.syllable { flex: 1 1 0; min-width: min-content; border-radius: 8px; text-align: center; }
+.syllable { flex: 1 1 0; min-width: fit-content; border-radius: 8px; text-align: center; }
 .syllable[aria-current="true"] { background: color-mix(in oklab, var(--primary) 14%, transparent); }
 
 /* These are the five lines of a treble staff, on which a step is 3px. */
@@ -26,5 +26,6 @@
 .last .word { font-weight: 700; }
 
 @media (max-width: 600px) {
+  .progress { order: 1; flex-basis: 100%; }
   .word { font-size: 0.95rem; }
 }

@@ -1,3 +1,9 @@
 .who, .tunings { display: flex; flex-wrap: wrap; align-items: center; gap: 4px; }
 .who input { flex: 1; width: 7rem; font-weight: 700; text-align: center; }
 .tunings span { margin-right: auto; font-size: 0.85rem; }
+
+@media (max-width: 600px) {
+  .who input { flex-basis: calc(100% - 6rem); }
+  .who .small, .tunings button { flex: 1; }
+  .tunings span { flex-basis: 100%; }
+}

@@ -26,11 +26,13 @@ pub view RingEditor() {
         </button>
       }
     </div>
-    if play.game.is_under_way() {
-      <small class="muted">
+    <small class="muted">
+      if play.game.is_under_way() {
         "Children can join or leave once the count is over, or if you start over."
-      </small>
-    }
+      } else {
+        "Pick a child in the picture, and then a note on the piano."
+      }
+    </small>
   </section>
 }
 

@@ -5,6 +5,7 @@ import json
 import router
 import storage
 import widgets/toasts
+import ./autoplay
 import ./game { Game, Setup }
 import ./play
 
@@ -44,6 +45,7 @@ task report_damaged_link {
 }
 
 fn leave_shared_ring() {
+  autoplay.stop()
   @is_shared = false
   router.replace("?")
   play.load(own_game())
@@ -67,5 +69,8 @@ pub view Sharing() {
       <Icon name={icons.house}/>"Back to my own ring"
     </button>
   }
-  <button class="ghost" on.click={copy_link()}><Icon name={icons.link}/>"Copy link"</button>
+  <button class="ghost" aria-label="Copy link" on.click={copy_link()}>
+    <Icon name={icons.link}/>
+    <span class="wide-only">"Copy link"</span>
+  </button>
 }

@@ -16,3 +16,7 @@ svg { display: block; width: 100%; border-radius: 12px; background: #1d2447; }
 polyline { fill: none; stroke: #fffbe866; stroke-linejoin: round; }
 circle { fill: oklch(0.8 0.15 var(--hue)); }
 circle.last { stroke: #fffbe8; stroke-width: 2; }
+
+@media (max-width: 600px) {
+  .ahead { display: none; }
+}

@@ -2,15 +2,15 @@
 .path { fill: none; stroke: #fff3c426; stroke-width: 46; }
 
 .child { cursor: pointer; outline: none; transition: translate 0.7s ease-in-out, scale 0.7s; }
-.child:hover .name, .child[aria-pressed="true"] .name { fill: #2b1d2e; stroke: #fffbe8; stroke-width: 7; }
 .child:focus-visible .shadow { stroke: #ffd04a; stroke-width: 6; }
 .shadow { fill: #10281c55; stroke: transparent; stroke-width: 3; transition: stroke 0.15s; }
 .next .shadow { stroke: #fffbe8; }
 
-.name {
-  fill: #fffbe8; stroke: #17352a; stroke-width: 4; stroke-linejoin: round; paint-order: stroke;
-  font-size: 16px; font-weight: 700; text-anchor: middle;
-}
+.tag { transform-origin: 0 11px; }
+.tag rect { fill: #10281c99; }
+.name { fill: #fffbe8; font-size: 15px; font-weight: 700; text-anchor: middle; }
+.child:is(:hover, [aria-pressed="true"]) .tag rect { fill: #fffbe8; }
+.child:is(:hover, [aria-pressed="true"]) .name { fill: #2b1d2e; }
 
 .glow { pointer-events: none; }
 .glow circle { fill: oklch(0.82 0.15 var(--hue)); opacity: 0.22; transform-origin: 0 -38px; }
@@ -31,6 +31,12 @@
 .bubble { fill: #fffbe8; pointer-events: none; }
 .bubble text { fill: #2b1d2e; font: 700 23px var(--font-heading); text-anchor: middle; }
 
+.bubble.final { animation: fade 0.6s 1s forwards; }
+
+@media (max-width: 600px) {
+  .tag { scale: 1.35; }
+}
+
 @media (prefers-reduced-motion: no-preference) {
   .glow circle:last-child { animation: ripple 2.4s ease-out infinite; }
   .bubble { animation: pop 0.16s ease-out; }
@@ -41,4 +47,5 @@
 }
 
 @keyframes ripple { from { scale: 0.6; opacity: 0.6; } to { scale: 1.35; opacity: 0; } }
+@keyframes fade { to { opacity: 0; } }
 @keyframes pop { from { scale: 0.4; } }

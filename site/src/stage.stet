@@ -77,7 +77,16 @@ view Singer(seat: Seat, child: Child) {
     <ellipse class="shadow" rx="30" ry="9"/>
     if play.game.suggested_start() == seat and not play.game.count.is_over() { <Flag/> }
     <Figure child={child} pose={@pose} is_favorite={play.game.favorite == seat}/>
-    <text class="name" y="27">{child.label()}</text>
+    <NameTag name={child.label()}/>
+  </g>
+}
+
+view NameTag(name: Str) {
+  live half_width = 8.0 + F64(unicode.display_width(name)) * 4.8
+
+  <g class="tag">
+    <rect x={-@half_width} y="11" width={@half_width * 2.0} height="22" rx="11"/>
+    <text class="name" y="27">{name}</text>
   </g>
 }
 
@@ -116,7 +125,7 @@ view Bubble(sung: Sung) {
   live half_width = 14.0 + F64(unicode.display_width(@words)) * 7.0
 
   <g transform="translate({@place.x} {@place.y - 104.0 * @scale})">
-    <g class="bubble">
+    <g class="bubble" class.final={play.game.count.is_over()}>
       <rect x={-@half_width} y="-44" width={@half_width * 2.0} height="38" rx="19"/>
       <path d="M-7-7L0 3L7-7Z"/>
       <text y="-17">{@words}</text>

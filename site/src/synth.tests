@@ -12,3 +12,8 @@ test "the browser accepts every sound that the synth makes" with test_tabs {
   tab.click("Start over")
   expect tab.count(css(".child.out")) == 0
 }
+
+test "the page survives random use" with test_tabs {
+  set_time_limit(3m)
+  open_tab("/").run_random_steps(80)
+}

@@ -23,7 +23,7 @@ pub fn advice(game: Game) -> Text {
   favorite = game.favorite else return "Pick a favorite, and a flag will show where to start."
   name = game.name_of(favorite)
   start = game.suggested_start() else return "{name} is out. Pick someone else, or start over."
-  if game.count.is_over() { return "You did it! {name} has the last note." }
+  if game.count.is_over() { return "Your favorite, {name}, has the last note." }
 
   starter = game.name_of(start)
   step = if game.count.has_begun() { "Go to {starter} next" } else { "Start on {starter}" }
