@@ -40,6 +40,14 @@ pub fn Game.first() -> Game {
 // What's saved, and what goes in a link.
 pub data Setup is Json { rhyme: Text, children: List<Child>, favorite: Seat? = none }
 
+// Takes on only the parts that differ between `before` and `after`. The favorite is a seat, so it
+// goes with the children.
+pub fn Setup.with_changes(self, before: Setup, after: Setup) -> Setup {
+  is_same_ring = after.children == before.children and after.favorite == before.favorite
+  rhyme = if after.rhyme == before.rhyme { @rhyme } else { after.rhyme }
+  if is_same_ring { Setup { ..self, rhyme } } else { Setup { ..after, rhyme } }
+}
+
 pub fn Game.setup(self) -> Setup {
   Setup { rhyme: @rhyme.source, children: @children, favorite: @favorite }
 }

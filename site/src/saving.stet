@@ -11,6 +11,7 @@ import ./play
 
 live saved = storage.slot("setup", Game.first().setup(), on.outside_change: follow_other_tab())
 live setup = play.game.setup()
+var previous: Setup? = none
 
 // Changes to a ring that came in a link go back into the address, so that a friend's link never
 // replaces the player's own rhyme.
@@ -28,13 +29,17 @@ fn follow_other_tab() {
   if not @is_shared and not play.game.count.has_begun() { play.load(own_game()) }
 }
 
+// Only what has changed here is saved, so picking a favorite can't undo a rhyme from another tab.
 task save {
   restart on @setup
 
+  stored = own_game().setup()
+  merged = stored.with_changes(@previous else @setup, @setup)
+  @previous = @setup
   if @is_shared {
     router.replace("?ring={json.encode(@setup)}")
-  } else if @setup != own_game().setup() {
-    @saved.set(@setup)
+  } else if merged != stored {
+    @saved.set(merged)
   }
 }
 

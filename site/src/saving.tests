@@ -74,3 +74,14 @@ test "another tab's changes are followed, but not during a count" with Choir = S
   use_rhyme(first, "three four")
   expect lyrics(second) == "one two" and lyrics(first) == "three four"
 }
+
+test "two tabs that change different things keep both" with Choir = SilentChoir {} {
+  first = open_tab("/")
+  second = open_tab("/")
+  forward(second, 1)
+  use_rhyme(first, "three four")
+  second.click("Favorite Dev")
+  first.reload()
+  expect lyrics(first) == "three four"
+  expect first.texts(css(".child:has(.crown) .name")) == ["Dev"]
+}
