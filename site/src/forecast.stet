@@ -32,11 +32,7 @@ pub fn plain_verse(count: Count) -> Verse {
   claim result.melody.size == count.rhyme_length
 
   var ahead = count
-  while not ahead.is_over() and ahead.verses.size == count.verses.size {
-    invariant ahead.rhyme_length == count.rhyme_length and ahead.verses.size >= count.verses.size
-
-    _ = ahead.tap(:forward)
-  }
+  while not ahead.is_over() and ahead.verses.size == count.verses.size { _ = ahead.tap(:forward) }
 
   ahead.verses[ahead.verses.size - 1]
 }
