@@ -55,9 +55,21 @@ test "the hand swings to each singer, the way that the count is going" {
   expect tab.attribute(css(".hand"), "style") == "rotate: 90deg;"
   forward(tab, 6)
   expect tab.attribute(css(".hand"), "style") == "rotate: 360deg;"
+  expect tab.attribute(css(".way"), "transform") == "scale(1 .64)"
   tab.press("r")
   forward(tab, 1)
+  expect tab.attribute(css(".way"), "transform") == "scale(-1 .64)"
   expect tab.attribute(css(".hand"), "style") == "rotate: 270deg;"
+}
+
+test "a child who goes out steps away from the ring" {
+  set_time_limit(2m)
+  tab = open_tab("/")
+  tab.set_reduced_motion(true)
+  before = tab.bounding_box(css(".name", text: "Gia"))
+  forward(tab, 14)
+  after = tab.bounding_box(css(".name", text: "Gia"))
+  expect after.x < before.x - 40.0 and after.y < before.y
 }
 
 test "the largest ring and the longest rhyme fit a phone" {

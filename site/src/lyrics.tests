@@ -62,3 +62,13 @@ test "a classic rhyme starts the count over" {
   expect tab.texts(css(".progress")) == ["Verse 1 of 6 · 0 of 8 sung"]
   expect tab.count(css(".child.out")) == 0
 }
+
+test "a higher note is drawn higher on the staff" {
+  set_time_limit(2m)
+  tab = open_tab("/")
+  tab.set_reduced_motion(true)
+  beads = tab.bounding_boxes(css(".bead"))
+
+  // C4, E4, G4 and A4 are 0, 2, 4 and 5 steps up, at 3 pixels a step.
+  expect beads[..4].map(bead => (beads[0].y - bead.y).round()) == [0.0, 6.0, 12.0, 15.0]
+}

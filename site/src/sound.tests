@@ -12,9 +12,9 @@ test "each tap sounds its child's note, and the chord grows" {
   expect chord() == "D5"
   forward(tab, 14)
   expect melody().ends_with("E5 D5 C4 E4 G4 A4 C5 E5 C4 E4 G4 A4 C5 E5 C4 E4")
-  expect chord() == "D5 E4"
+  expect chord() == "D5 E4" and Choir.cut_short.calls.is_empty()
   tab.click("Start over")
-  expect chord() == ""
+  expect chord() == "" and Choir.cut_short.calls.size == 1
 }
 
 test "the chord rests while it's muted or hidden" {
