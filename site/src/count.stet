@@ -101,6 +101,7 @@ pub fn Count.tap(edit self, tap: Tap) -> Seat? {
   // The hand goes from neighbor to neighbor, and only a skip passes anybody over.
   claim if result is some(singer) {
     (@direction != old @direction) == (tap == :reverse)
+      and @is_hand_on_singer == @singers.has(singer)
       and is_nearest(@singers, singer, @next_singer(), @direction)
       and match tap {
         :forward => singer == old @next_singer()

@@ -65,7 +65,12 @@ fn stock_child(look: Look, note: Note) -> Child { Child { name: stock_names[look
 
 pub fn Game.name_of(self, seat: Seat) -> Text { @children[seat].label() }
 pub fn Game.note_of(self, seat: Seat) -> Note { @children[seat].note }
-pub fn Game.is_under_way(self) -> Bool { @count.has_begun() and not @count.is_over() }
+
+pub fn Game.is_under_way(self) -> Bool {
+  claim result == (@count.syllables_sung() > 0 and @count.singers.size > 1)
+
+  @count.has_begun() and not @count.is_over()
+}
 
 pub fn Game.suggested_start(self) -> Seat? { forecast.suggested_start(@count, try @favorite) }
 
