@@ -17,7 +17,7 @@ It's written in Stet, whose pages are experimental. It has been tried only in Ch
 |-|-|
 | **Forward** (F) | The next child sings the next syllable. |
 | **Skip** (S) | The hand hops over one child, and the one after sings. |
-| **Reverse** (R) | The hand turns round, and the child behind sings. Forward then goes on that way. |
+| **Reverse** (R) | The hand turns round, and the child behind sings. The count stays turned. |
 
 - **Change rhyme** takes your own, of up to 120 syllables, marked as in `po-ta-to`.
 - Pick a child in the picture to give them a name and a note, or to count from them. A ring has

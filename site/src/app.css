@@ -19,6 +19,11 @@ main {
   font: 600 1.15rem var(--font-heading); white-space: nowrap; pointer-events: none;
 }
 
+/* A long rhyme pushes the piano down the page, and the picture follows it. */
+@media (min-width: 961px) and (min-height: 620px) {
+  .playground { position: sticky; top: 12px; }
+}
+
 @media (max-width: 960px) {
   main { grid-template-columns: minmax(0, 1fr); max-width: 720px; }
   .masthead p { display: none; }
