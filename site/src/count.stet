@@ -55,12 +55,32 @@ pub type Count {
   claim every later in 0..@verses.size {
     every earlier in 0..later { not @verses[later].melody.has(@verses[earlier].out) }
   }
+  claim every method { @continues(old self) }
+
+// Whether this is the earlier count, or a later moment of it. Nobody has come back in, and nothing
+// that was sung has been taken back.
+pub spec fn Count.continues(self, earlier: Count) -> Bool {
+  @ring_size == earlier.ring_size
+    and @rhyme_length == earlier.rhyme_length
+    and (every seat in @singers { earlier.singers.has(seat) })
+    and @verses.size >= earlier.verses.size
+    and @verses[..earlier.verses.size] == earlier.verses
+    and @syllables_sung() >= earlier.syllables_sung()
+}
 
 pub fn Count.new(ring_size: RingSize, rhyme_length: RhymeLength) -> Count {
   claim result.ring_size == ring_size and result.rhyme_length == rhyme_length
-  claim result.singers.size == ring_size and not result.has_begun()
+  claim result.is_new()
 
   Count { ring_size, rhyme_length, singers: List.filled_by(ring_size, seat => Seat(seat)) }
+}
+
+// Everybody is in, nothing has been sung, and the hand waits to go clockwise from the first seat.
+pub spec fn Count.is_new(self) -> Bool {
+  @singers.size == @ring_size
+    and @syllables_sung() == 0
+    and @next_singer() == 0
+    and @direction == :clockwise
 }
 
 pub fn Count.has_begun(self) -> Bool { not @melody.is_empty() or not @verses.is_empty() }
@@ -136,6 +156,19 @@ pub fn Count.start_from(edit self, seat: Seat) {
   if place == @next { return }
   @next = place
   @is_hand_on_singer = false
+}
+
+// These two say what a count would be after a step, and leave it as it is.
+pub fn Count.after_tap(self, tap: Tap) -> Count {
+  var ahead = copy self
+  _ = ahead.tap(tap)
+  ahead
+}
+
+pub fn Count.started_from(self, seat: Seat) -> Count {
+  var ahead = copy self
+  ahead.start_from(seat)
+  ahead
 }
 
 // The place in `singers` that a tap would land on.

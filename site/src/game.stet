@@ -30,6 +30,16 @@ pub type Game {
 }
   claim @count.ring_size == @children.size and @count.rhyme_length == @rhyme.syllables.size
   claim if @favorite is some(seat) { seat < @children.size }
+  // Only these four start a new count, so nothing else can bring back a child who is out.
+  claim every method except [start_over, set_rhyme, add_child, remove_child] {
+    @count.continues(old @count)
+      and identical(@rhyme, old @rhyme)
+      and @children.size == old @children.size
+  }
+  // Apart from those, only a tap or a move of the hand touches the count at all.
+  claim every method except [start_over, set_rhyme, add_child, remove_child, tap, start_from] {
+    identical(@count, old @count)
+  }
 
 pub fn Game.first() -> Game {
   rhyme = Rhyme(classics[0].source) catch _ { panic("the classics are all rhymes") }
@@ -54,6 +64,8 @@ pub fn Game.setup(self) -> Setup {
 
 // Returns none if the setup has no rhyme, or too few or too many children.
 pub fn Game.from(setup: Setup) -> Game? {
+  claim if result is some(game) { game.count.is_new() and game.children == setup.children }
+
   rhyme = Rhyme(setup.rhyme) catch _ { return none }
   size = try RingSize.of(setup.children.size)
   var game = Game { count: Count(size, rhyme.length()), rhyme, children: setup.children }
@@ -72,33 +84,67 @@ pub fn Game.is_under_way(self) -> Bool {
   @count.has_begun() and not @count.is_over()
 }
 
-pub fn Game.suggested_start(self) -> Seat? { forecast.suggested_start(@count, try @favorite) }
+pub fn Game.suggested_start(self) -> Seat? {
+  claim (result is not none) == (@favorite is some(seat) and @count.singers.has(seat))
+  claim if result is some(start) {
+    @count.singers.has(start) and @favorite == forecast.last_singer(@count.started_from(start))
+  }
 
-pub fn Game.tap(edit self, tap: Tap) -> Seat? { @count.tap(tap) }
-pub fn Game.start_from(edit self, seat: Seat) { @count.start_from(seat) }
-pub fn Game.start_over(edit self) { @count = Count(@count.ring_size, @count.rhyme_length) }
+  forecast.suggested_start(@count, try @favorite)
+}
+
+pub fn Game.tap(edit self, tap: Tap) -> Seat? {
+  claim result == old @count.landing_of(tap)
+  claim identical(self, Game { ..old self, count: (old @count).after_tap(tap) })
+  claim @count.syllables_sung() == old @count.syllables_sung() + if result is none { 0 } else { 1 }
+
+  @count.tap(tap)
+}
+
+pub fn Game.start_from(edit self, seat: Seat) {
+  claim identical(self, Game { ..old self, count: (old @count).started_from(seat) })
+  claim @count.singers == old @count.singers
+  claim @count.syllables_sung() == old @count.syllables_sung()
+
+  @count.start_from(seat)
+}
+
+pub fn Game.start_over(edit self) {
+  claim @count.is_new() and identical(self, Game { ..old self, count: @count })
+
+  @count = Count(@count.ring_size, @count.rhyme_length)
+}
 
 // A new rhyme starts a new count.
 pub fn Game.set_rhyme(edit self, take rhyme: Rhyme) {
+  claim @count.is_new() and identical(self, Game { ..old self, rhyme, count: @count })
+
   @count = Count(@count.ring_size, rhyme.length())
   @rhyme = rhyme
 }
 
 pub fn Game.set_favorite(edit self, favorite: Seat?) {
-  claim identical(@count, old @count)
+  spec is_in_ring = if favorite is some(seat) { seat < old @children.size }
+  claim identical(self, if is_in_ring { Game { ..old self, favorite } } else { old self })
 
   if favorite is some(seat) and seat >= @children.size { return }
   @favorite = favorite
 }
 
 pub fn Game.rename(edit self, seat: Seat, name: Str) {
-  claim identical(@count, old @count)
+  claim @favorite == old @favorite
+  claim every place, child in old @children {
+    @children[place] == if place == seat { Child { ..child, name } } else { child }
+  }
 
   @children[seat].name = name
 }
 
 pub fn Game.set_note(edit self, seat: Seat, note: Note) {
-  claim identical(@count, old @count)
+  claim @favorite == old @favorite
+  claim every place, child in old @children {
+    @children[place] == if place == seat { Child { ..child, note } } else { child }
+  }
 
   @children[seat].note = note
 }
@@ -108,7 +154,10 @@ pub fn Game.is_tuned_to(self, tuning: Tuning) -> Bool {
 }
 
 pub fn Game.retune(edit self, tuning: Tuning) {
-  claim identical(@count, old @count)
+  claim @favorite == old @favorite
+  claim every seat, child in old @children {
+    @children[seat] == Child { ..child, note: tuning.notes[seat] }
+  }
 
   for seat in 0..@children.size { @children[seat].note = tuning.notes[seat] }
 }
@@ -118,7 +167,13 @@ pub fn Game.can_add(self) -> Bool { not @is_under_way() and @children.size < mos
 pub fn Game.can_remove(self) -> Bool { not @is_under_way() and @children.size > fewest_children }
 
 pub fn Game.add_child(edit self) {
-  claim if old @is_under_way() { identical(self, old self) }
+  claim if old @is_under_way() or old @children.size == most_children {
+    identical(self, old self)
+  } else {
+    @count.is_new() and @children[..@children.size - 1] == old @children
+  }
+
+  claim @favorite == old @favorite and identical(@rhyme, old @rhyme)
 
   if not @can_add() { return }
   @children.push(newcomer(@children))
@@ -126,7 +181,14 @@ pub fn Game.add_child(edit self) {
 }
 
 pub fn Game.remove_child(edit self, seat: Seat) {
-  claim if old @is_under_way() { identical(self, old self) }
+  claim if old @is_under_way() or old @children.size == fewest_children {
+    identical(self, old self)
+  } else {
+    @count.is_new() and @children == (old @children)[..seat] + (old @children)[seat + 1..]
+  }
+
+  claim identical(@rhyme, old @rhyme)
+  claim if old @favorite is some(before) and before != seat { @favorite is not none }
 
   // The favorite is still the same child, though their seat may have changed.
   claim if @favorite is some(now) {
