@@ -45,12 +45,15 @@ pub type Count {
   }
   // Each completed rhyme has removed exactly one child, who had its last syllable.
   claim @singers.size + @verses.size == @ring_size
-  claim @melody.size < @rhyme_length
+  claim @melody.size < @rhyme_length and if @singers.size == 1 { @melody.is_empty() }
   claim every verse in @verses {
     verse.melody.size == @rhyme_length and verse.melody.last() == verse.out
   }
   // A child who is out never rejoins the ring, or sings in a later verse.
   claim every verse in @verses { verse.out < @ring_size and not @singers.has(verse.out) }
+  claim every seat in 0..@ring_size {
+    @singers.has(seat) or any verse in @verses { verse.out == seat }
+  }
   claim every seat in @melody { @singers.has(seat) }
   claim every later in 0..@verses.size {
     every earlier in 0..later { not @verses[later].melody.has(@verses[earlier].out) }
@@ -89,7 +92,12 @@ pub fn Count.next_singer(self) -> Seat { @singers[@next] }
 pub fn Count.syllables_sung(self) -> Int { @verses.size * @rhyme_length + @melody.size }
 
 // The children who are out, in the order that they left.
-pub fn Count.chord(self) -> List<Seat> { @verses.map(verse => verse.out) }
+pub fn Count.chord(self) -> List<Seat> {
+  claim every seat in 0..@ring_size { result.has(seat) == not @singers.has(seat) }
+  claim result.size == @verses.size and every i, verse in @verses { result[i] == verse.out }
+
+  @verses.map(verse => verse.out)
+}
 
 // Who would sing if this tap came next.
 pub fn Count.landing_of(self, tap: Tap) -> Seat? {

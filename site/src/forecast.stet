@@ -22,19 +22,45 @@ pub fn suggested_start(count: Count, favorite: Seat) -> Seat? {
 
 // Whether this tap, followed by forward ones, leaves the favorite singing.
 pub fn spares(count: Count, tap: Tap, favorite: Seat) -> Bool {
-  var ahead = copy count
-  ahead.tap(tap) is not none and last_singer(ahead) == favorite
+  claim if result { count.after_tap(tap).singers.has(favorite) }
+
+  not count.is_over() and last_singer(count.after_tap(tap)) == favorite
 }
 
 // The verse that's under way, as it'll be if the rest of its taps are forward ones. Once the count
 // is over, it's the last verse.
 pub fn plain_verse(count: Count) -> Verse {
   claim result.melody.size == count.rhyme_length
+  claim count.melody.is_prefix_of(result.melody)
+  claim if count.is_over() { count.verses.last() == result }
+  claim if not count.is_over() { result == verse_when_tapped(count) }
+  claim terminates
 
   var ahead = count
-  while not ahead.is_over() and ahead.verses.size == count.verses.size { _ = ahead.tap(:forward) }
+  while not ahead.is_over() and ahead.verses.size == count.verses.size {
+    invariant if ahead.verses.size == count.verses.size {
+      verse_when_tapped(ahead) == verse_when_tapped(count)
+        and count.melody.is_prefix_of(ahead.melody)
+    } else {
+      ahead.verses.last() == verse_when_tapped(count)
+        and count.melody.is_prefix_of(ahead.verses[ahead.verses.size - 1].melody)
+    }
+
+    decreases (ahead.singers.size, ahead.rhyme_length - ahead.melody.size)
+
+    _ = ahead.tap(:forward)
+  }
 
   ahead.verses[ahead.verses.size - 1]
+}
+
+// The verse that the real taps make, if the rest of them are forward ones.
+spec fn verse_when_tapped(count: Count) -> Verse? {
+  decreases count.rhyme_length - count.melody.size
+
+  if count.is_over() { return none }
+  ahead = count.after_tap(:forward)
+  if ahead.melody.is_empty() { ahead.verses.last() } else { verse_when_tapped(ahead) }
 }
 
 // How many places the last singer is ahead of the next one.
@@ -62,7 +88,7 @@ fn moved(count: Count, place: Size, steps: Int) -> Int {
   if to < 0 { to + size } else if to >= size { to - size } else { to }
 }
 
-// The page never calls these last two. They play a count out by the real taps, so that the
+// The page never calls these last three. They play a count out by the real taps, so that the
 // arithmetic above can be proved to agree with it.
 fn count_plainly(edit count: Count) {
   claim count.singers == [last_singer(old count)]
@@ -83,4 +109,14 @@ pub fn follow_suggestion(edit count: Count, favorite: Seat) {
 
   if suggested_start(count, favorite) is some(start) { count.start_from(start) }
   count_plainly(edit count)
+}
+
+// Returns whether the key had a crown, which is exactly when it goes on to spare the favorite.
+pub fn follow_key(edit count: Count, tap: Tap, favorite: Seat) -> Bool {
+  claim result == (not old count.is_over() and count.singers == [favorite])
+
+  has_crown = spares(count, tap, favorite)
+  _ = count.tap(tap)
+  count_plainly(edit count)
+  has_crown
 }

@@ -31,3 +31,18 @@ test "every singer can be spared" (size: RingSize, length: RhymeLength, taps: Li
     expect played.singers == [favorite]
   }
 }
+
+test "a key has a crown only if it leads to the favorite" {
+  var count = Count(5, 3)
+  expect Tap.all.filter(tap => spares(count, tap, 3)) == [:forward]
+  expect Tap.all.filter(tap => spares(count, tap, 4)) == [:skip]
+  expect follow_key(edit count, :reverse, 1) and count.singers == [1]
+  expect not Tap.all.any(tap => spares(count, tap, 1))
+}
+
+test "the tune ahead goes on from what has been sung" {
+  var count = Count(3, 5)
+  _ = count.tap(:skip)
+  _ = count.tap(:reverse)
+  expect plain_verse(count) == Verse { melody: [1, 0, 2, 1, 0], out: 0 }
+}
