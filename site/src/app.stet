@@ -2,10 +2,13 @@ import icons { Icon }
 import widgets/toasts
 import ./autoplay { Transport }
 import ./choir { Choir }
+import ./count { Count }
 import ./favorite { Favorite }
+import ./game { Game }
 import ./keys { Keys }
 import ./lyrics { Lyrics }
 import ./play
+import ./rhyme_editor
 import ./ring_editor { RingEditor }
 import ./saving { Sharing }
 import ./song { Song }
@@ -15,6 +18,42 @@ import ./synth { Synth }
 import ./words
 
 with Choir = Synth {}
+
+// A new count brings everybody back in, so these claims list every way to start one. They cover
+// all of the page's handlers and tasks, including any that's added later.
+claim never uses Count.new except [
+  Game.start_over,
+  Game.set_rhyme,
+  Game.add_child,
+  Game.remove_child,
+  Game.first,
+  Game.from,
+]
+
+// Start over does, and so does Sing it for me once the count is over.
+claim never uses Game.start_over except [play.start_over]
+claim never uses play.start_over except [autoplay.start_over, autoplay.start]
+claim never uses autoplay.start_over except [Transport]
+
+// So does a new rhyme, or a child who joins or leaves between counts.
+claim never uses Game.set_rhyme except [play.set_rhyme]
+claim never uses play.set_rhyme except [rhyme_editor.RhymeEditor]
+claim never uses Game.add_child except [play.add_child]
+claim never uses play.add_child except [RingEditor]
+claim never uses Game.remove_child except [play.remove_child]
+claim never uses play.remove_child except [RingEditor]
+
+// A whole game is made only from what's saved or linked, and replaces this one only in two ways.
+claim never uses Game.first except [saving.saved, saving.own_game]
+claim never uses Game.from except [saving.own_game, saving.linked_game]
+claim never uses play.load except [saving.follow_other_tab, saving.leave_shared_ring]
+claim never uses saving.leave_shared_ring except [Sharing]
+
+// Only the keys and autoplay use up syllables, and only two buttons move the hand without one.
+claim never uses Game.tap except [play.tap]
+claim never uses play.tap except [keys.hear, Keys, autoplay.start, autoplay.keep_time]
+claim never uses Game.start_from except [play.start_from]
+claim never uses play.start_from except [Favorite, RingEditor]
 
 view Page() {
   <main on.keydown={keys.hear(event)}>

@@ -9,9 +9,16 @@ var beats_a_minute = 200
 pub fn stop() { @is_playing = false }
 
 fn start() {
+  claim before play.start_over() { play.game.count.is_over() }
+
   if play.game.count.is_over() { play.start_over() }
   @is_playing = true
   play.tap(:forward)
+}
+
+fn start_over() {
+  stop()
+  play.start_over()
 }
 
 // A tap of the player's takes the place of a beat, so the wait starts again after every syllable.
@@ -34,13 +41,7 @@ pub view Transport() {
       "Tempo"
       <input type="range" min="80" max="480" step="20" value={edit @beats_a_minute}/>
     </label>
-    <button
-      class.primary={play.game.count.is_over()}
-      on.click={
-        stop()
-        play.start_over()
-      }
-    >
+    <button class.primary={play.game.count.is_over()} on.click={start_over()}>
       <Icon name={icons.rotate_ccw}/>"Start over"
     </button>
   </div>

@@ -1,4 +1,6 @@
-// The page's state, and everything that changes it.
+// The page's state, and everything that changes it. A proof loses track of the vars at a call of
+// the Choir, so a function that makes one can't claim what they hold. The claims in app.stet cover
+// those too, by saying which may reach each of the methods that change the count.
 import ./choir { Choir }
 import ./count { Seat, Tap }
 import ./game { Game }
@@ -19,6 +21,13 @@ pub var selected: Seat = 0
 pub var hand_laps = resting_laps(@game)
 
 pub fn tap(kind: Tap) {
+  claim Game.tap.calls.size == 1
+  claim before Game.tap(_, tapped) { tapped == kind }
+
+  // The child that it lands on is asked to sing, and nobody else is.
+  claim sound.sing.calls.size == if Game.tap returned some(_) { 1 } else { 0 }
+  claim before sound.sing(singer, _, _) { last Game.tap returned landed and landed == singer }
+
   syllable = @game.rhyme.syllables[@game.count.melody.size].text
   seat = @game.tap(kind) else return
   @latest = Sung { seat, syllable }
@@ -39,34 +48,60 @@ pub fn start_over() {
 }
 
 pub fn start_from(seat: Seat) {
+  claim Game.start_from called
+  claim before Game.start_from(_, start) { start == seat }
+
   before = @game.count.next_singer()
   @game.start_from(seat)
   if @game.count.next_singer() != before { rest_hand() }
 }
 
-pub fn set_favorite(seat: Seat?) { @game.set_favorite(seat) }
+pub fn set_favorite(seat: Seat?) {
+  claim identical(@game.count, old @game.count)
+
+  @game.set_favorite(seat)
+}
 
 pub fn set_rhyme(rhyme: Rhyme) {
+  claim before Game.set_rhyme(current, chosen) { chosen == rhyme and chosen != current.rhyme }
+
   if rhyme == @game.rhyme { return }
   @game.set_rhyme(rhyme)
   rest_hand()
 }
 
-pub fn select(seat: Seat) { @selected = seat }
+pub fn select(seat: Seat) {
+  claim identical(@game, old @game)
+
+  @selected = seat
+}
 
 pub fn select_neighbor(step: Int) {
+  claim identical(@game, old @game)
+
   @selected = (@selected + step).floor_mod(@game.children.size)
 }
 
-pub fn rename(name: Str) { @game.rename(@selected, name) }
+pub fn rename(name: Str) {
+  claim identical(@game.count, old @game.count)
+
+  @game.rename(@selected, name)
+}
 
 // A child who is still in tries the note out. One who is out is heard in the chord instead.
 pub fn set_note(note: Note) {
+  claim if sound.sing never called { identical(@game.count, old @game.count) }
+  claim before sound.sing(_, _, _) { identical(@game.count, old @game.count) }
+
   @game.set_note(@selected, note)
   if @game.count.singers.has(@selected) { sound.sing(@selected, "la") }
 }
 
-pub fn retune(tuning: Tuning) { @game.retune(tuning) }
+pub fn retune(tuning: Tuning) {
+  claim identical(@game.count, old @game.count)
+
+  @game.retune(tuning)
+}
 
 pub fn add_child() {
   @game.add_child()

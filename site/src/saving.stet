@@ -26,6 +26,8 @@ fn linked_game() -> Game? {
 }
 
 fn follow_other_tab() {
+  claim before play.load(_) { not play.game.count.has_begun() }
+
   if not @is_shared and not play.game.count.has_begun() { play.load(own_game()) }
 }
 
