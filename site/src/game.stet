@@ -73,6 +73,22 @@ pub fn Game.from(setup: Setup) -> Game? {
   game
 }
 
+// The other game, but with this one's count if only names, notes or the favorite differ. A child's
+// look never changes, so it says who they are.
+pub fn Game.updated_to(self, take other: Game) -> Game {
+  claim result.setup() == other.setup()
+  claim if @rhyme == other.rhyme and @looks() == other.looks() {
+    identical(result.count, @count)
+  } else {
+    identical(result.count, other.count)
+  }
+
+  if @rhyme != other.rhyme or @looks() != other.looks() { return other }
+  Game { ..other, count: @count }
+}
+
+fn Game.looks(self) -> List<Look> { @children.map(child => child.look) }
+
 fn stock_child(look: Look, note: Note) -> Child { Child { name: stock_names[look], note, look } }
 
 pub fn Game.name_of(self, seat: Seat) -> Text { @children[seat].label() }

@@ -28,7 +28,8 @@ fn linked_game() -> Game? {
 fn follow_other_tab() {
   claim before play.load(_) { not play.game.count.has_begun() }
 
-  if not @is_shared and not play.game.count.has_begun() { play.load(own_game()) }
+  if @is_shared or play.game.count.has_begun() { return }
+  play.load(play.game.updated_to(own_game()))
 }
 
 // Only what has changed here is saved, so picking a favorite can't undo a rhyme from another tab.

@@ -85,3 +85,20 @@ test "two tabs that change different things keep both" with Choir = SilentChoir 
   expect lyrics(first) == "three four"
   expect first.texts(css(".child:has(.crown) .name")) == ["Dev"]
 }
+
+test "a name, a note or a favorite from another tab leaves the hand where it was put"
+    with Choir = SilentChoir {} {
+  first = open_tab("/")
+  second = open_tab("/")
+  second.click("Esme, C5")
+  second.click("Count from here")
+  first.type("Name", "Zoë")
+  first.click("B4")
+  first.click("Favorite Dev")
+  expect second.is_visible("Zoë, B4") and second.texts(css(".child:has(.crown) .name")) == ["Dev"]
+  expect second.texts(css(".next .name")) == ["Esme"]
+
+  // These start a new count, as they do in the tab that they're made in.
+  if each(true, false) { use_rhyme(first, "one two") } else { first.click("Add a child") }
+  expect second.texts(css(".next .name")) == ["Zoë"]
+}
