@@ -1,3 +1,5 @@
+import ./helpers { Model }
+
 fn sing(edit count: Count, taps: [Tap]) -> List<Int> {
   var sung = List<Int>()
   for tap in taps {
@@ -37,31 +39,6 @@ test "the count can't start from a child who is out" {
   expect count.tap(:forward) == 0
   count.start_from(0)
   expect count.next_singer() == 1
-}
-
-// A slow model of the ring, in which the hand creeps round half a seat at a time.
-type Model { is_in: List<Bool>, hand: Int = -1, stride: Int = 1, said: Int = 0 }
-
-fn Model.creep(edit self) -> Int {
-  loop {
-    @hand = (@hand + @stride).floor_mod(@is_in.size * 2)
-    if @hand % 2 == 0 and @is_in[@hand / 2] { return @hand / 2 }
-  }
-}
-
-fn Model.tap(edit self, tap: Tap, rhyme_length: Int) -> Int? {
-  if @is_in.count(is_in => is_in) == 1 { return none }
-  if tap == :reverse { @stride = -@stride }
-  if tap == :skip { _ = @creep() }
-  seat = @creep()
-  @said += 1
-  if @said % rhyme_length == 0 { @is_in[seat] = false }
-  seat
-}
-
-fn Model.start_from(edit self, seat: Int) {
-  var ahead = copy self
-  if @is_in.get(seat) == true and ahead.creep() != seat { @hand = seat * 2 - @stride }
 }
 
 type Move = tap(Tap) | start_from(Seat)

@@ -1,5 +1,6 @@
 import test_tabs { BrowserTab }
 import ./choir { Choir, Voice }
+import ./count { Tap }
 import ./notes
 
 pub data SilentChoir {}
@@ -27,4 +28,29 @@ pub fn use_rhyme(tab: BrowserTab, source: Str) {
   tab.click("Change rhyme")
   tab.type("Your rhyme", source)
   tab.click("Use this rhyme")
+}
+
+// A slow model of the ring, in which the hand creeps round half a seat at a time.
+pub data Model { is_in: List<Bool>, hand: Int = -1, stride: Int = 1, said: Int = 0 }
+
+fn Model.creep(edit self) -> Int {
+  loop {
+    @hand = (@hand + @stride).floor_mod(@is_in.size * 2)
+    if @hand % 2 == 0 and @is_in[@hand / 2] { return @hand / 2 }
+  }
+}
+
+pub fn Model.tap(edit self, tap: Tap, rhyme_length: Int) -> Int? {
+  if @is_in.count(is_in => is_in) == 1 { return none }
+  if tap == :reverse { @stride = -@stride }
+  if tap == :skip { _ = @creep() }
+  seat = @creep()
+  @said += 1
+  if @said % rhyme_length == 0 { @is_in[seat] = false }
+  seat
+}
+
+pub fn Model.start_from(edit self, seat: Int) {
+  var ahead = copy self
+  if @is_in.get(seat) == true and ahead.creep() != seat { @hand = seat * 2 - @stride }
 }
