@@ -97,7 +97,7 @@ class Tab:
         reply = self.call(
             "Runtime.evaluate", expression=script, awaitPromise=True, returnByValue=True
         )
-        assert "exceptionDetails" not in reply, reply["result"].get("description")
+        assert "exceptionDetails" not in reply, reply["exceptionDetails"]["text"]
         return reply["result"].get("value")
 
     def close(self):

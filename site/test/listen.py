@@ -5,6 +5,7 @@ import json
 import math
 import os
 import pathlib
+import signal
 import sys
 import urllib.parse
 
@@ -125,6 +126,15 @@ def each_key_sounds_its_child_from_their_side(open_page):
     return page
 
 
+def a_syllable_cuts_short_the_one_before(open_page):
+    page = open_page("la la la", ["C4", "F♯4"], seconds=1)
+    page.click("Forward")
+    page.tab.run("ear.record(0.02)")
+    page.click("Forward")
+    page.expect("F♯4", after=0.3)
+    return page
+
+
 def the_chord_grows_and_holds_until_it_is_released(open_page):
     page = open_page("la la", ["C4", "F♯4", "A4", "D♯5"], seconds=50)
     page.click("Forward", "Forward")
@@ -158,8 +168,10 @@ def the_largest_chord_has_every_note(open_page):
 
 
 def end_song(open_page):
-    page = open_page("la", ["C4", "F♯4", "A4"], seconds=10)
-    page.click("Forward", "Forward")
+    page = open_page("la", ["C4", "F♯4", "A4"], seconds=15)
+    page.click("Forward")
+    page.expect("C4", after=ECHO)
+    page.click("Forward")
     # The page waits twice before it ends the chord. Timers fire in order, so these outlast both.
     page.tab.run("ear.pause(700).then(ear.settle).then(() => ear.pause(2500)).then(ear.settle)")
     return page
@@ -174,7 +186,7 @@ def the_last_child_sings_alone_and_then_stops(open_page):
 
 def starting_over_cuts_the_solo_short(open_page):
     page = end_song(open_page)
-    page.expect("A4", after=0.5)
+    page.expect("A4", after=1.5)
     page.click("Start over")
     page.expect("", after=ECHO)
     return page
@@ -191,11 +203,14 @@ def a_tap_wakes_sound_that_was_put_to_sleep(open_page):
 
 
 def main():
+    signal.signal(signal.SIGALRM, lambda *_: sys.exit("The page didn't finish in five minutes."))
+    signal.alarm(300)
     failures = 0
     with chromium.serve(os.environ["SITE"]) as site, chromium.launch() as browser:
         for scene in [
             each_note_is_in_tune_and_dies_away,
             each_key_sounds_its_child_from_their_side,
+            a_syllable_cuts_short_the_one_before,
             the_chord_grows_and_holds_until_it_is_released,
             the_largest_chord_has_every_note,
             the_last_child_sings_alone_and_then_stops,
