@@ -55,6 +55,10 @@ claim never uses play.tap except [keys.hear, Keys, autoplay.start, autoplay.keep
 claim never uses Game.start_from except [play.start_from]
 claim never uses play.start_from except [Favorite, RingEditor]
 
+// The player's own ring is written in one place, which a ring from a link never reaches.
+claim never uses Storage.set except [saving.keep_as_own]
+claim never uses saving.keep_as_own except [saving.save]
+
 view Page() {
   <main on.keydown={keys.hear(event)}>
     <header class="masthead">

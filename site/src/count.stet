@@ -60,8 +60,8 @@ pub type Count {
   }
   claim every method { @continues(old self) }
 
-// Whether this is the earlier count, or a later moment of it. Nobody has come back in, and nothing
-// that was sung has been taken back.
+// Whether this is the earlier count, or a later moment of it. Nobody has come back in, no finished
+// verse has changed, and no syllable has been given back.
 pub spec fn Count.continues(self, earlier: Count) -> Bool {
   @ring_size == earlier.ring_size
     and @rhyme_length == earlier.rhyme_length

@@ -25,6 +25,8 @@ var listener = shortcuts.Listener()
 
 // A key that's held down repeats, but it has only been tapped once.
 pub fn hear(event: KeyEvent) {
+  claim play.tap.calls.size <= if event.repeat { 0 } else { 1 }
+
   if event.repeat { return }
   if @listener.press(event, @commands) is some(tap) { play.tap(tap) }
 }

@@ -72,3 +72,13 @@ test "a higher note is drawn higher on the staff" {
   // C4, E4, G4 and A4 are 0, 2, 4 and 5 steps up, at 3 pixels a step.
   expect beads[..4].map(bead => (beads[0].y - bead.y).round()) == [0.0, 6.0, 12.0, 15.0]
 }
+
+test "the keys do nothing behind the rhyme's dialog" {
+  tab = open_tab("/")
+  tab.click("Change rhyme")
+  tab.press_in("Ip dip", "f")
+  tab.click("Cancel")
+  expect tab.texts(css(".progress")) == ["Verse 1 of 6 · 0 of 14 sung"]
+  tab.press("f")
+  expect tab.texts(css(".progress")) == ["Verse 1 of 6 · 1 of 14 sung"]
+}

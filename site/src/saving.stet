@@ -36,15 +36,19 @@ fn follow_other_tab() {
 task save {
   restart on @setup
 
+  claim before keep_as_own(_) { not @is_shared }
+
   stored = own_game().setup()
   merged = stored.with_changes(@previous else @setup, @setup)
   @previous = @setup
   if @is_shared {
     router.replace("?ring={json.encode(@setup)}")
   } else if merged != stored {
-    @saved.set(merged)
+    keep_as_own(merged)
   }
 }
+
+fn keep_as_own(own: Setup) { @saved.set(own) }
 
 task report_damaged_link {
   if router.query("ring") is none or @is_shared { return }

@@ -102,3 +102,33 @@ test "a name, a note or a favorite from another tab leaves the hand where it was
   if each(true, false) { use_rhyme(first, "one two") } else { first.click("Add a child") }
   expect second.texts(css(".next .name")) == ["Zoë"]
 }
+
+test "a link's favorite is dropped if they aren't in its ring" with Choir = SilentChoir {} {
+  child = `{"name":"A","note":60,"look":0}`
+  favorite = each(1, 2)
+  tab = open_tab(
+    "/?ring=\{\"rhyme\":\"la\",\"children\":[{child},{child}],\"favorite\":{favorite}}"
+  )
+  expect tab.count(css(".child")) == 2
+  expect tab.count(css(".child .crown")) == if favorite == 1 { 1 } else { 0 }
+}
+
+test "another tab's changes never touch a count that has begun" with Choir = SilentChoir {} {
+  first = open_tab("/")
+  use_rhyme(first, "one two")
+  second = open_tab("/")
+  verses = each(1, 6)
+  forward(second, verses * 2)
+  first.click("Remove")
+  use_rhyme(first, "three")
+  expect second.count(css(".child")) == 7 and second.count(css(".child.out")) == verses
+}
+
+test "another tab's changes leave a friend's ring alone" with Choir = SilentChoir {} {
+  child = `{"name":"A","note":60,"look":0}`
+  shared = open_tab("/?ring=\{\"rhyme\":\"la\",\"children\":[{child},{child}]}")
+  use_rhyme(open_tab("/"), "my own")
+  expect lyrics(shared) == "la"
+  shared.click("Back to my own ring")
+  expect lyrics(shared) == "my own"
+}

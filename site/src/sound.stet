@@ -29,6 +29,11 @@ pub fn toggle() {
 }
 
 pub fn sing(seat: Seat, syllable: Str, length: Duration = syllable_length) {
+  claim Choir.sing.calls.size == if old @is_audible { 1 } else { 0 }
+  claim before Choir.sing(voice, sung, _) {
+    voice.note == play.game.children[seat].note and sung == syllable
+  }
+
   if @is_audible { Choir.sing(voice_of(seat), syllable, length) }
 }
 
