@@ -8,6 +8,7 @@ It's written in Stet, whose pages are experimental. It has been tried only in Ch
 
     stet run --watch    # serves it at http://127.0.0.1:8080, and needs Node 22.15 or later
     stet test           # checks the code and runs its tests, some of them in Chromium
+    stet test --scripts # also listens to the built page, which needs Python 3.10 or later
     stet prove          # proves its claims
     stet release        # writes the site to site/dist
 
@@ -30,23 +31,60 @@ It's written in Stet, whose pages are experimental. It has been tried only in Ch
 
 ## The rules that it keeps
 
-These are proved for every ring, every length of rhyme and any mix of taps:
+### Proved of the game
+
+These hold for every ring, every length of rhyme and any mix of taps:
 
 - Each tap sings exactly one syllable, until one child is left. After that, a tap does nothing.
 - The hand goes from each child who is in to the nearest other, and only a skip passes one over.
-- Each completed rhyme removes exactly one child, the one who had its last syllable.
-- A child who is out never rejoins that count, or sings in one of its later verses.
+- Each completed rhyme removes exactly one child, the one who had its last syllable. The chord is
+  exactly the children who are out.
+- A child who is out never rejoins that count, or sings in one of its later verses. Moving the hand
+  brings nobody back, and uses no syllable.
 - If the next syllable lands on the suggested child and every tap is Forward, the favorite is left
   last. That holds at any moment, so it holds after any skip or reversal. There's a suggestion
   exactly when the favorite is still in.
+- A key earns a crown exactly when tapping it, and then only Forward, leaves the favorite last.
+- The tune ahead is what has been sung of this verse, and then what Forward taps will sing.
 - Changing a name, a note or the favorite leaves the count as it was, and no child can be added or
   removed while it's under way.
 
-The proofs are about the rules' code, in which a child is a seat and a rhyme is a number of
-syllables. The rest is only tested: splitting a rhyme into syllables, that the controls call those
-rules, what the page draws and says, the crowns on the keys, which notes it asks to be sung and
-held, the tempo, saving and links. The tests check that Chromium accepts the synth's calls, but
-don't listen to it. Its pitches and levels were measured once by hand.
+Here a child is a seat and a rhyme is a number of syllables. The proofs stop at the answers that the
+page is given, and say nothing of what it draws from them.
+
+### Proved of the page
+
+- Once the page has loaded, only these can start a new count: **Start over**, **Sing it for me**
+  when the count is over, a different rhyme, a child who joins or leaves, **Back to my own ring**,
+  and another tab's change before the first tap.
+- Only the three keys and **Sing it for me** use up syllables. A press on the keyboard taps at most
+  once, and not again while it's held.
+- A tap asks just the child that it lands on to sing. A child who is asked has their own note sent
+  to the synth, once, unless the sound is off or the tab is hidden.
+- Your own ring isn't written while you're playing one that came in a link.
+
+The first two cover handlers that are added later, by listing who may call what. They let off the
+whole of each panel that they list, so which of its buttons makes the call is only tested. Nor would
+they stop a new function in play.stet from swapping in another game, such as a copy that it had
+kept. All four rely on Stet's experimental model of a page.
+
+### Only tested
+
+- **That the controls call those rules, and the page shows their answers.** play.tests uses the
+  keys, the ring's editor, the rhyme and the other controls of a count beside a slow model. It
+  compares who is out, the flag, the crowns, the tune, and the notes that are to be sung and held.
+- **What's heard.** site/test/listen.py records the built page in Chromium. It checks that all 25
+  notes are within a fifth of a semitone, that the chord grows, holds and is released, that the last
+  child sings alone, and that nothing clips. It renders offline, so it doesn't try a real speaker or
+  the browser's rule about when sound may start. Nothing checks how the vowels and consonants sound.
+- Splitting a rhyme into syllables, the picture, the page's sentences, the tempo, saving and links.
+
+### Checked at run time
+
+A saved or linked ring is checked as it's read, and gives way to your own or the first one if it
+breaks a limit. A favorite who isn't in it is just dropped. The counting and the forecast are proved
+not to panic. Elsewhere, an index or a sum that isn't proved safe is checked as it runs, and the
+claims are about the calls that return.
 
 ## Where the brief was silent
 
@@ -58,10 +96,13 @@ don't listen to it. Its pitches and levels were measured once by hand.
 - The chord is silent while the tab is hidden. At the end it fades, and the last child sings alone.
 - A new rhyme or a change of who is in the ring starts a new count, as **Start over** does.
 - Changes to a ring that came in a link stay in the address, and don't replace your own.
+- Until its first tap, a tab follows what's changed in another. Its hand stays where it was put,
+  unless the rhyme or who is in the ring has changed.
 
 ## The code
 
-It's all in site/src, where a file's tests and styles have the same name as it does.
+It's in site/src, where a file's tests and styles have the same name as it does. The script that
+listens is in site/test.
 
 | Files | What they have |
 |-|-|
