@@ -132,3 +132,13 @@ test "another tab's changes leave a friend's ring alone" with Choir = SilentChoi
   shared.click("Back to my own ring")
   expect lyrics(shared) == "my own"
 }
+
+test "Start over takes up a rhyme that came from another tab during the count"
+    with Choir = SilentChoir {} {
+  first = open_tab("/")
+  second = open_tab("/")
+  forward(second, 1)
+  use_rhyme(first, "one two")
+  second.click("Start over")
+  expect lyrics(second) == "one two"
+}
