@@ -1,5 +1,7 @@
+import json
 import test_tabs { BrowserTab, css, open_blank_tab, open_tab }
 import ./choir { Choir }
+import ./game { Game, Setup }
 import ./helpers { SilentChoir, forward, use_rhyme }
 
 with test_tabs
@@ -141,4 +143,57 @@ test "Start over takes up a rhyme that came from another tab during the count"
   use_rhyme(first, "one two")
   second.click("Start over")
   expect lyrics(second) == "one two"
+}
+
+type Edit = rhyme | name | note | favorite | add_child | remove_child
+
+// Each tab's edits are told apart by the child that they're made to, and by the note.
+fn make_edit(tab: BrowserTab, change: Edit, child: Str, note: Str) {
+  tab.press_in(css(".child", showing: child), "enter")
+  match change {
+    :rhyme => use_rhyme(tab, "sing {child}")
+    :name => tab.type("Name", "{child} 2")
+    :note => tab.click(note)
+    :favorite => tab.click("Favorite {child}")
+    :add_child => {
+      tab.click("Add a child")
+      tab.type("Name", "Pal {note}")
+      tab.click(note)
+    }
+    :remove_child => tab.click("Remove")
+  }
+}
+
+// Three taps finish this count. Ada is the favorite.
+fn open_small_ring(browser: Str = "tab") -> BrowserTab {
+  tab = open_blank_tab(browser: browser)
+  children = Game.first().children[..4]
+  tab.store(:local, "setup", json.encode(Setup { rhyme: "la", children, favorite: 0 }))
+  tab.visit("/")
+  tab
+}
+
+fn ring_of(tab: BrowserTab) -> (Text, List<Text>, List<Text>) {
+  notes = tab.texts(css(".child .note"))
+  names = tab.texts(css(".child .name"))
+  children = List.filled_by(names.size, seat => "{names[seat]} sings {notes[seat]}")
+  (lyrics(tab), children.sorted(), tab.texts(css(".child:has(.crown) .name")))
+}
+
+test "a tab shows what's saved whenever its count is waiting for a first tap"
+    with Choir = SilentChoir {} {
+  set_time_limit(3m)
+  first = open_small_ring()
+  second = open_tab("/")
+  forward(second, 3)
+  make_edit(first, Edit.all[each(0..Edit.all.size)], "Bo", "B4")
+  match each("start over", "rhyme", "add", "remove") {
+    "start over" => second.click("Start over")
+    "rhyme" => make_edit(second, :rhyme, "Dev", "B5")
+    "add" => make_edit(second, :add_child, "Dev", "B5")
+    else => make_edit(second, :remove_child, "Dev", "B5")
+  }
+
+  expect second.count(css(".child.out")) == 0
+  expect ring_of(second) == ring_of(open_tab("/"))
 }
