@@ -96,8 +96,8 @@ claims are about the calls that return.
 - The chord is silent while the tab is hidden. At the end it fades, and the last child sings alone.
 - A new rhyme or a change of who is in the ring starts a new count, as **Start over** does.
 - Changes to a ring that came in a link stay in the address, and don't replace your own.
-- Until its first tap, a tab follows what's changed in another. Its hand stays where it was put,
-  unless the rhyme or who is in the ring has changed.
+- Whenever its count is waiting for a first tap, a tab follows what has been changed in another. Its
+  hand stays where it was put, unless the rhyme or who is in the ring has changed.
 
 ## The code
 

@@ -28,13 +28,14 @@ fn linked_game() -> Game? {
 fn follow_other_tab() {
   claim before play.load(_) { not play.game.count.has_begun() }
 
-  if @is_shared or play.game.count.has_begun() { return }
+  if @is_shared or play.game.count.has_begun() or own_game().setup() == @setup { return }
   play.load(play.game.updated_to(own_game()))
 }
 
 // Only what has changed here is saved, so picking a favorite can't undo a rhyme from another tab.
+// What other tabs saved during a count is taken up once a new one is ready.
 task save {
-  restart on @setup
+  restart on @setup, play.game.count.has_begun()
 
   claim before keep_as_own(_) { not @is_shared }
 
@@ -46,6 +47,8 @@ task save {
   } else if merged != stored {
     keep_as_own(merged)
   }
+
+  follow_other_tab()
 }
 
 fn keep_as_own(own: Setup) { @saved.set(own) }

@@ -197,3 +197,15 @@ test "a tab shows what's saved whenever its count is waiting for a first tap"
   expect second.count(css(".child.out")) == 0
   expect ring_of(second) == ring_of(open_tab("/"))
 }
+
+test "edits stay on the page while storage is full, and are saved once there's room"
+    with Choir = SilentChoir {} {
+  tab = open_small_ring()
+  tab.set_storage_full(true)
+  make_edit(tab, :rhyme, "Bo", "B4")
+  make_edit(tab, :name, "Bo", "B4")
+  expect lyrics(tab) == "sing Bo" and tab.is_visible("Bo 2, E4")
+  tab.set_storage_full(false)
+  make_edit(tab, :favorite, "Dev", "B5")
+  expect lyrics(tab) == "sing Bo" and ring_of(open_tab("/")) == ring_of(tab)
+}
