@@ -209,3 +209,14 @@ test "edits stay on the page while storage is full, and are saved once there's r
   make_edit(tab, :favorite, "Dev", "B5")
   expect lyrics(tab) == "sing Bo" and ring_of(open_tab("/")) == ring_of(tab)
 }
+
+test "picking a favorite during a count keeps a name that was typed in another tab"
+    with Choir = SilentChoir {} {
+  first = open_tab("/")
+  second = open_tab("/")
+  forward(second, 1)
+  first.type("Name", "Zoë")
+  second.click("Favorite Dev")
+  expect first.texts(css(".child .name"))[0] == "Zoë"
+  expect first.texts(css(".child:has(.crown) .name")) == ["Dev"]
+}
