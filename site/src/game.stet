@@ -53,10 +53,30 @@ pub data Setup is Json { rhyme: Text, children: List<Child>, favorite: Seat? = n
 // Takes on only the parts that differ between `before` and `after`. The favorite is a seat, so it
 // goes with the children.
 pub fn Setup.with_changes(self, before: Setup, after: Setup) -> Setup {
+  claim if self == before { result == after }
+  claim result.rhyme == if after.rhyme == before.rhyme { @rhyme } else { after.rhyme }
+
+  // Whatever has been saved of a child stays, unless it's what was changed.
+  claim if self != before {
+    every child in @children {
+      match (before.child_with(child.look), after.child_with(child.look)) {
+        (some(was), some(now)) => any kept in result.children {
+          kept.look == child.look
+            and if now.name == was.name { kept.name == child.name }
+            and if now.note == was.note { kept.note == child.note }
+        }
+        (some(_), none) => true
+        (none, _) => result.children.has(child)
+      }
+    }
+  }
+
   is_same_ring = after.children == before.children and after.favorite == before.favorite
   rhyme = if after.rhyme == before.rhyme { @rhyme } else { after.rhyme }
   if is_same_ring { Setup { ..self, rhyme } } else { Setup { ..after, rhyme } }
 }
+
+fn Setup.child_with(self, look: Look) -> Child? { @children.first_where(child => child.look == look) }
 
 pub fn Game.setup(self) -> Setup {
   Setup { rhyme: @rhyme.source, children: @children, favorite: @favorite }

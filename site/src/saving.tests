@@ -220,3 +220,18 @@ test "picking a favorite during a count keeps a name that was typed in another t
   expect first.texts(css(".child .name"))[0] == "Zoë"
   expect first.texts(css(".child:has(.crown) .name")) == ["Dev"]
 }
+
+test "an edit in each of two tabs comes to the same as both in one" with Choir = SilentChoir {} {
+  set_time_limit(3m)
+  (earlier, later) = (Edit.all[each(0..Edit.all.size)], Edit.all[each(0..Edit.all.size)])
+  first = open_small_ring()
+  second = open_tab("/")
+  forward(second, 3)
+  make_edit(first, earlier, "Bo", "B4")
+  make_edit(second, later, "Dev", "B5")
+
+  alone = open_small_ring(browser: "another")
+  make_edit(alone, earlier, "Bo", "B4")
+  make_edit(alone, later, "Dev", "B5")
+  expect ring_of(first) == ring_of(alone)
+}
