@@ -48,6 +48,8 @@ These hold for every ring, every length of rhyme and any mix of taps:
 - The tune ahead is what has been sung of this verse, and then what Forward taps will sing.
 - Changing a name, a note or the favorite leaves the count as it was, and no child can be added or
   removed while it's under way.
+- Merging a tab's edit into what's saved changes only the rhyme, names and notes that were edited,
+  and drops no child but one that was removed. Merging newcomers and the favorite is only tested.
 
 Here a child is a seat and a rhyme is a number of syllables. The proofs stop at the answers that the
 page is given, and say nothing of what it draws from them.
@@ -98,6 +100,8 @@ claims are about the calls that return.
 - Changes to a ring that came in a link stay in the address, and don't replace your own.
 - Whenever its count is waiting for a first tap, a tab follows what has been changed in another. Its
   hand stays where it was put, unless the rhyme or who is in the ring has changed.
+- If two tabs change the same thing, the later change wins. A newcomer takes the first look that's
+  free, so a tab that's still counting takes them for the child who had that look before.
 
 ## The code
 

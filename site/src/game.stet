@@ -50,8 +50,8 @@ pub fn Game.first() -> Game {
 // What's saved, and what goes in a link.
 pub data Setup is Json { rhyme: Text, children: List<Child>, favorite: Seat? = none }
 
-// Takes on only the parts that differ between `before` and `after`. The favorite is a seat, so it
-// goes with the children.
+// Takes on only what differs between `before` and `after`. Seats shift as children come and go, so
+// a child is known here by their look.
 pub fn Setup.with_changes(self, before: Setup, after: Setup) -> Setup {
   claim if self == before { result == after }
   claim result.rhyme == if after.rhyme == before.rhyme { @rhyme } else { after.rhyme }
@@ -62,8 +62,8 @@ pub fn Setup.with_changes(self, before: Setup, after: Setup) -> Setup {
       match (before.child_with(child.look), after.child_with(child.look)) {
         (some(was), some(now)) => any kept in result.children {
           kept.look == child.look
-            and if now.name == was.name { kept.name == child.name }
-            and if now.note == was.note { kept.note == child.note }
+            and kept.name == (if now.name == was.name { child.name } else { now.name })
+            and kept.note == (if now.note == was.note { child.note } else { now.note })
         }
         (some(_), none) => true
         (none, _) => result.children.has(child)
@@ -71,12 +71,59 @@ pub fn Setup.with_changes(self, before: Setup, after: Setup) -> Setup {
     }
   }
 
-  is_same_ring = after.children == before.children and after.favorite == before.favorite
-  rhyme = if after.rhyme == before.rhyme { @rhyme } else { after.rhyme }
-  if is_same_ring { Setup { ..self, rhyme } } else { Setup { ..after, rhyme } }
+  // Two tabs' changes never add up to a ring that can't be played.
+  claim if RingSize.of(@children.size) is not none
+      and RingSize.of(after.children.size) is not none {
+    RingSize.of(result.children.size) is not none
+  }
+
+  if self == before { return after }
+  edited = @children.map(child => child.with_changes(before, after))
+  staying = edited.filter(child => not is_removed(child.look, before, after))
+  var children = if staying.size < fewest_children { edited } else { staying }
+  for seat, child in after.children {
+    if before.child_with(child.look) is none { seat_newcomer(edit children, seat, child) }
+  }
+
+  is_new_favorite = match before.favorite_look() {
+    some(look) => after.favorite_look() != look and not is_removed(look, before, after)
+    none => after.favorite is not none
+  }
+
+  chosen = if is_new_favorite { after.favorite_look() } else { @favorite_look() }
+  Setup {
+    rhyme: if after.rhyme == before.rhyme { @rhyme } else { after.rhyme },
+    favorite: children.find_where(child => chosen == child.look).map(seat => Seat(seat)),
+    children,
+  }
 }
 
-fn Setup.child_with(self, look: Look) -> Child? { @children.first_where(child => child.look == look) }
+fn Child.with_changes(self, before: Setup, after: Setup) -> Child {
+  was = before.child_with(@look) else return self
+  now = after.child_with(@look) else return self
+  Child {
+    ..self,
+    name: if now.name == was.name { @name } else { now.name },
+    note: if now.note == was.note { @note } else { now.note },
+  }
+}
+
+fn is_removed(look: Look, before: Setup, after: Setup) -> Bool {
+  before.child_with(look) is not none and after.child_with(look) is none
+}
+
+// Another tab's newcomer may have taken the same look, and then this one gets the next.
+fn seat_newcomer(edit children: List<Child>, seat: Size, child: Child) {
+  if children.size >= most_children { return }
+  is_taken = children.any(other => other.look == child.look)
+  children.insert(min(seat, children.size), if is_taken { newcomer(children) } else { child })
+}
+
+fn Setup.child_with(self, look: Look) -> Child? {
+  @children.first_where(child => child.look == look)
+}
+
+fn Setup.favorite_look(self) -> Look? { @children.get(try @favorite)?.look }
 
 pub fn Game.setup(self) -> Setup {
   Setup { rhyme: @rhyme.source, children: @children, favorite: @favorite }

@@ -40,3 +40,41 @@ test "a blank name falls back on the stock one, and a long one is cut" {
   game.rename(1, " Wolfeschlegelsteinhausen")
   expect game.name_of(0) == "Ada" and game.name_of(1) == "Wolfeschlege"
 }
+
+fn merged(theirs: Game, before: Game, after: Game) -> Game {
+  Game.from(theirs.setup().with_changes(before.setup(), after.setup()))
+    else panic("it's not playable")
+}
+
+test "a child who is removed in one tab takes only their own crown with them" {
+  var before = Game.first()
+  before.set_favorite(1)
+  var theirs = copy before, after = copy before
+  after.remove_child(1)
+  expect merged(theirs, before, after).favorite is none
+  theirs.rename(0, "Zoë")
+  expect merged(theirs, before, after).favorite is none
+  theirs.set_favorite(3)
+  expect names(merged(theirs, before, after)) == "Zoë Cleo Dev Esme Finn Gia"
+  expect merged(theirs, before, after).favorite == 2
+}
+
+test "a change to a child who has left in another tab doesn't bring them back" {
+  var theirs = Game.first(), after = Game.first()
+  theirs.remove_child(0)
+  after.rename(0, "Zoë")
+  expect merged(theirs, Game.first(), after) == theirs
+}
+
+test "two tabs together leave from two to twelve children" {
+  var smallest = Game.first(), largest = Game.first(), fewer = Game.first(), more = Game.first()
+  for _ in 0..5 {
+    smallest.remove_child(2)
+    largest.add_child()
+  }
+
+  fewer.remove_child(0)
+  more.add_child()
+  expect merged(smallest, Game.first(), fewer) == smallest
+  expect merged(largest, Game.first(), more) == largest
+}

@@ -29,7 +29,13 @@ fn follow_other_tab() {
   claim before play.load(_) { not play.game.count.has_begun() }
 
   if @is_shared or play.game.count.has_begun() or own_game().setup() == @setup { return }
-  play.load(play.game.updated_to(own_game()))
+  switch_to(play.game.updated_to(own_game()))
+}
+
+// This isn't an edit, so it leaves nothing to save.
+fn switch_to(take other: Game) {
+  @previous = other.setup()
+  play.load(other)
 }
 
 // Only what has changed here is saved, so picking a favorite can't undo a rhyme from another tab.
@@ -63,7 +69,7 @@ fn leave_shared_ring() {
   autoplay.stop()
   @is_shared = false
   router.replace("?")
-  play.load(own_game())
+  switch_to(own_game())
 }
 
 action copy_link() {
