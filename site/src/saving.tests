@@ -235,3 +235,17 @@ test "an edit in each of two tabs comes to the same as both in one" with Choir =
   make_edit(alone, later, "Dev", "B5")
   expect ring_of(first) == ring_of(alone)
 }
+
+// A tab that's frozen in the background isn't told what the others save.
+test "an edit keeps what another tab saved unheard" with Choir = SilentChoir {} {
+  set_time_limit(2m)
+  change = Edit.all[each(0..Edit.all.size)]
+  alone = open_small_ring(browser: "another")
+  make_edit(alone, :rhyme, "Bo", "B4")
+  make_edit(alone, :name, "Bo", "B4")
+  tab = open_small_ring()
+  tab.store(:local, "setup", alone.stored(:local, "setup"), is_heard: false)
+  make_edit(tab, change, "Dev", "B5")
+  make_edit(alone, change, "Dev", "B5")
+  expect ring_of(open_tab("/")) == ring_of(alone) and ring_of(tab) == ring_of(alone)
+}
