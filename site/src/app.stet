@@ -44,8 +44,8 @@ claim never uses Game.remove_child except [play.remove_child]
 claim never uses play.remove_child except [RingEditor]
 
 // A whole game is made only from what's saved or linked, and replaces this one only in two ways.
-claim never uses Game.first except [saving.saved, saving.own_game]
-claim never uses Game.from except [saving.own_game, saving.linked_game]
+claim never uses Game.first except [saving.saved, saving.game_of]
+claim never uses Game.from except [saving.game_of, saving.linked_game]
 claim never uses play.load except [saving.switch_to]
 claim never uses saving.switch_to except [saving.follow_other_tab, saving.leave_shared_ring]
 claim never uses saving.leave_shared_ring except [Sharing]

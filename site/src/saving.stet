@@ -9,7 +9,7 @@ import ./autoplay
 import ./game { Game, Setup }
 import ./play
 
-live saved = storage.slot("setup", Game.first().setup(), on.outside_change: follow_other_tab())
+live saved = storage.slot("setup", Game.first().setup())
 live setup = play.game.setup()
 var previous: Setup? = none
 
@@ -19,7 +19,8 @@ var is_shared = linked_game() is not none
 
 pub fn opening_game() -> Game { linked_game() else own_game() }
 
-fn own_game() -> Game { Game.from(@saved.value) else Game.first() }
+fn own_game() -> Game { game_of(@saved.value) }
+fn game_of(own: Setup) -> Game { Game.from(own) else Game.first() }
 
 fn linked_game() -> Game? {
   Game.from(try json.try_decode<Setup>(try router.query("ring")))
@@ -39,25 +40,29 @@ fn switch_to(take other: Game) {
 }
 
 // Only what has changed here is saved, so picking a favorite can't undo a rhyme from another tab.
-// What other tabs saved during a count is taken up once a new one is ready.
+// What other tabs have saved is taken up after that, so that it can't replace an unsaved edit.
 task save {
-  restart on @setup, play.game.count.has_begun()
+  restart on @setup, @saved.value, play.game.count.has_begun()
 
-  claim before keep_as_own(_) { not @is_shared }
-
-  stored = own_game().setup()
-  merged = stored.with_changes(@previous else @setup, @setup)
+  before = @previous else @setup
   @previous = @setup
   if @is_shared {
     router.replace("?ring={json.encode(@setup)}")
-  } else if merged != stored {
-    keep_as_own(merged)
+  } else if before != @setup {
+    keep_as_own(before, @setup)
   }
 
   follow_other_tab()
 }
 
-fn keep_as_own(own: Setup) { @saved.set(own) }
+fn keep_as_own(before: Setup, after: Setup) {
+  proved require not @is_shared
+
+  @saved.change(newest => {
+    playable = game_of(newest).setup()
+    newest = playable.with_changes(before, after)
+  })
+}
 
 task report_damaged_link {
   if router.query("ring") is none or @is_shared { return }
