@@ -249,3 +249,19 @@ test "an edit keeps what another tab saved unheard" with Choir = SilentChoir {} 
   make_edit(alone, change, "Dev", "B5")
   expect ring_of(open_tab("/")) == ring_of(alone) and ring_of(tab) == ring_of(alone)
 }
+
+test "Back returns to a rhyme that was typed on a friend's ring" with Choir = SilentChoir {} {
+  tab = open_friends_ring()
+  use_rhyme(tab, "my long work")
+  tab.click("Back to my own ring")
+  tab.back()
+  expect lyrics(tab) == "my long work"
+}
+
+// The player's own ring has the rhyme "la".
+fn open_friends_ring() -> BrowserTab {
+  tab = open_small_ring()
+  theirs = Setup { rhyme: "theirs", children: Game.first().children[..5] }
+  tab.visit("/?ring={json.encode(theirs)}")
+  tab
+}
