@@ -265,3 +265,21 @@ fn open_friends_ring() -> BrowserTab {
   tab.visit("/?ring={json.encode(theirs)}")
   tab
 }
+
+test "Back and Forward go between a friend's ring and my own, and each keeps its edits"
+    with Choir = SilentChoir {} {
+  set_time_limit(2m)
+  change = Edit.all[each(0..Edit.all.size)]
+  tab = open_friends_ring()
+  make_edit(tab, change, "Bo", "B4")
+  theirs = ring_of(tab)
+  tab.click("Back to my own ring")
+  make_edit(tab, change, "Dev", "B5")
+  mine = ring_of(tab)
+  tab.back()
+  expect ring_of(tab) == theirs and tab.is_visible("Back to my own ring")
+  make_edit(tab, :name, "Cleo", "B4")
+  tab.forward()
+  expect ring_of(tab) == mine and not tab.is_visible("Back to my own ring")
+  expect ring_of(open_tab("/")) == mine
+}
