@@ -57,8 +57,8 @@ page is given, and say nothing of what it draws from them.
 ### Proved of the page
 
 - Once the page has loaded, only these can start a new count: **Start over**, **Sing it for me**
-  when the count is over, a different rhyme, a child who joins or leaves, **Back to my own ring**,
-  and another tab's change before the first tap.
+  when the count is over, a different rhyme, a child who joins or leaves, going between a friend's
+  ring and your own, and another tab's change before the first tap.
 - Only the three keys and **Sing it for me** use up syllables. A press on the keyboard taps at most
   once, and not again while it's held.
 - A tap asks just the child that it lands on to sing. A child who is asked has their own note sent
@@ -97,7 +97,8 @@ claims are about the calls that return.
   hand there isn't a tap, and uses no syllable.
 - The chord is silent while the tab is hidden. At the end it fades, and the last child sings alone.
 - A new rhyme or a change of who is in the ring starts a new count, as **Start over** does.
-- Changes to a ring that came in a link stay in the address, and don't replace your own.
+- Changes to a ring that came in a link stay in the address, and don't replace your own. After
+  **Back to my own ring**, the browser's Back returns to them.
 - Whenever its count is waiting for a first tap, a tab follows what has been changed in another. Its
   hand stays where it was put, unless the rhyme or who is in the ring has changed.
 - If two tabs change the same thing, the later change wins. A newcomer takes the first look that's

@@ -1,4 +1,5 @@
 import icons { Icon }
+import router
 import widgets/toasts
 import ./autoplay { Transport }
 import ./choir { Choir }
@@ -47,8 +48,8 @@ claim never uses play.remove_child except [RingEditor]
 claim never uses Game.first except [saving.saved, saving.game_of]
 claim never uses Game.from except [saving.game_of, saving.linked_game]
 claim never uses play.load except [saving.switch_to]
-claim never uses saving.switch_to except [saving.follow_other_tab, saving.leave_shared_ring]
-claim never uses saving.leave_shared_ring except [Sharing]
+claim never uses saving.switch_to except [saving.follow_other_tab, saving.follow_address]
+claim never uses router.push except [Sharing]
 
 // Only the keys and autoplay use up syllables, and only two buttons move the hand without one.
 claim never uses Game.tap except [play.tap]

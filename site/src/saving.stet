@@ -70,11 +70,14 @@ task report_damaged_link {
   toasts.show("That link is damaged, so here's your own ring.", kind: :warning)
 }
 
-fn leave_shared_ring() {
+// A friend's ring stays in the history when it's left, so Back returns to it and to its changes.
+task follow_address {
+  restart on router.url
+
+  if @is_shared == (linked_game() is not none) { return }
   autoplay.stop()
-  @is_shared = false
-  router.replace("?")
-  switch_to(own_game())
+  @is_shared = not @is_shared
+  switch_to(opening_game())
 }
 
 action copy_link() {
@@ -91,7 +94,7 @@ action copy_link() {
 
 pub view Sharing() {
   if @is_shared {
-    <button class="ghost" on.click={leave_shared_ring()}>
+    <button class="ghost" on.click={router.push("?")}>
       <Icon name={icons.house}/>"Back to my own ring"
     </button>
   }
