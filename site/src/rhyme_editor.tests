@@ -23,3 +23,29 @@ test "the browser asks before a reload loses what has been typed" {
   tab.reload()
   expect tab.browser_messages() == ["Leave site?"]
 }
+
+type Step = type_more | pick_classic | pick_own
+
+test "the last thing typed is in the field or a click away, and is guarded until it's used" {
+  set_time_limit(2m)
+  tab = open_editor()
+  var typed: Text? = none
+  for i in 0..3 {
+    match Step.all[each(0..Step.all.size)] {
+      :type_more => {
+        typed = "work {i}"
+        tab.type("Your rhyme", "work {i}")
+      }
+      :pick_classic => tab.click(classics[i + 1].title)
+      :pick_own => if typed is some(text) {
+        if tab.value("Your rhyme") != text { tab.click("My own") }
+        expect tab.value("Your rhyme") == text
+      }
+    }
+  }
+
+  is_used = each(false, true)
+  if is_used { tab.click("Use this rhyme") }
+  tab.reload()
+  expect tab.browser_messages().size == if typed is none or is_used { 0 } else { 1 }
+}
