@@ -20,7 +20,8 @@ It's written in Stet, whose pages are experimental. It has been tried only in Ch
 | **Skip** (S) | The hand hops over one child, and the one after sings. |
 | **Reverse** (R) | The hand turns round, and the child behind sings. The count stays turned. |
 
-- **Change rhyme** takes your own, of up to 120 syllables, marked as in `po-ta-to`.
+- **Change rhyme** takes your own, of up to 120 syllables, marked as in `po-ta-to`. If you look
+  at a classic there, **My own** brings back what you last typed.
 - Pick a child in the picture to give them a name and a note, or to count from them. A ring has
   from 2 to 12 children.
 - Pick a favorite, and a flag shows where to start. **Move the hand** goes there, and a crown marks

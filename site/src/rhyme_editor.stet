@@ -1,4 +1,5 @@
 // The dialog in which a rhyme is typed. The game isn't touched until the rhyme is accepted.
+import router
 import widgets/dialog
 import ./play
 import ./rhyme { Problem, Rhyme, classics }
@@ -16,10 +17,27 @@ fn tally(reading: Reading) -> Text {
   }
 }
 
+fn is_classic(source: Str) -> Bool { classics.any(classic => classic.source == source) }
+fn is_unsaved(source: Str) -> Bool { source != play.game.rhyme.source and not is_classic(source) }
+
 pub view RhymeEditor(on.close) {
   var draft = play.game.rhyme.source
 
+  // The player's own words wait here while she looks at a classic.
+  var set_aside: Text? = none
+
   live reading = read(@draft)
+
+  task guard_typing {
+    run while is_unsaved(@draft) or (@set_aside is some(own) and is_unsaved(own))
+
+    await router.ask_before_leaving("Leave without using the rhyme that you've typed?")
+  }
+
+  fn swap_in(take source: Text) {
+    if not is_classic(@draft) { @set_aside = @draft }
+    @draft = source
+  }
 
   fn accept() {
     :good(typed) = @reading else return
@@ -43,9 +61,12 @@ pub view RhymeEditor(on.close) {
       <small id="marking" class="muted">"Put a hyphen between syllables, as in po-ta-to."</small>
       <div class="classics" role="group" aria-label="Classic rhymes">
         for classic in classics key classic.title {
-          <button type="button" class="small" on.click={@draft = classic.source}>
+          <button type="button" class="small" on.click={swap_in(classic.source)}>
             {classic.title}
           </button>
+        }
+        if @set_aside is some(own) {
+          <button type="button" class="small" on.click={swap_in(own)}>"My own"</button>
         }
       </div>
       <Preview reading={@reading}/>
