@@ -1,5 +1,5 @@
 import test_tabs { open_tab, wait }
-import ./helpers { SilentChoir, chord, forward, melody }
+import ./helpers { SilentChoir, chord, forward, melody, use_rhyme }
 
 with test_tabs, Choir = SilentChoir {}
 
@@ -42,4 +42,15 @@ test "the song ends with a solo, and the next has a chord again" {
   tab.click("Start over")
   forward(tab, 14)
   expect chord() == "D5"
+}
+
+test "a song of one tap has its chord and its solo when it's sung again" {
+  tab = open_tab("/")
+  use_rhyme(tab, "one")
+  for _ in 0..5 { tab.click("Remove") }
+  tab.click("Sing it for me")
+  wait(10s)
+  tab.click("Sing it for me")
+  wait(1s)
+  expect melody() == "E5 D5 E5 D5" and chord() == "E5"
 }
