@@ -1,4 +1,4 @@
-import test_tabs { open_tab, wait }
+import test_tabs { BrowserTab, becomes_true, css, open_tab, wait }
 import ./helpers { SilentChoir, chord, forward, melody, use_rhyme }
 
 with test_tabs, Choir = SilentChoir {}
@@ -53,4 +53,26 @@ test "a song of one tap has its chord and its solo when it's sung again" {
   tab.click("Sing it for me")
   wait(1s)
   expect melody() == "E5 D5 E5 D5" and chord() == "E5"
+}
+
+// Returns the notes that are sung, and the chord as it is during the solo and after it.
+fn hear_whole_song(tab: BrowserTab) -> (Text, Text, Text) {
+  before = melody().size
+  tab.click("Sing it for me")
+  expect becomes_true(10s, () => tab.has_text(css(".news"), "is left singing!"))
+  wait(1s)
+  during = chord()
+  wait(3s)
+  (melody()[before..].trim(), during, chord())
+}
+
+test "a song sounds the same each time that it's sung" {
+  set_time_limit(2m)
+  tab = open_tab("/")
+  use_rhyme(tab, each("one", "one two"))
+  for _ in 0..each(4, 5) { tab.click("Remove") }
+  first = hear_whole_song(tab)
+  expect first.1 != "" and first.2 == ""
+  if each(false, true) { tab.click("Start over") }
+  expect hear_whole_song(tab) == first
 }
