@@ -16,6 +16,10 @@ pub data Sung { seat: Seat, syllable: Text }
 pub var game = saving.opening_game()
 pub var latest: Sung? = none
 
+// This goes on from one count to the next, so it tells two taps apart even if they leave the same
+// game.
+pub var taps_sung = 0
+
 // The child whom the ring's editor shows.
 pub var selected: Seat = 0
 pub var hand_laps = resting_laps(@game)
@@ -31,6 +35,7 @@ pub fn tap(kind: Tap) {
   syllable = @game.rhyme.syllables[@game.count.melody.size].text
   seat = @game.tap(kind) else return
   @latest = Sung { seat, syllable }
+  @taps_sung += 1
   sound.sing(seat, syllable)
   target = layout.laps_of(seat, @game.count.ring_size)
   @hand_laps = layout.swing(@hand_laps, target, @game.count.direction)

@@ -50,7 +50,7 @@ task hold_chord {
 }
 
 task finish_song {
-  restart on play.game.count.is_over()
+  restart on play.game.count.is_over(), play.taps_sung
 
   @has_chord_ended = false
   if not play.game.count.is_over() { return }

@@ -44,7 +44,7 @@ pub view Stage() {
     if not play.game.count.is_over() { <Hand/> }
     for seat, child in play.game.children key seat { <Singer seat={Seat(seat)} child={child}/> }
     if play.latest is some(sung) {
-      <Bubble sung={sung} key={play.game.count.syllables_sung()}/>
+      <Bubble sung={sung} key={play.taps_sung}/>
     }
   </svg>
 }
