@@ -40,3 +40,7 @@ test "each syllable is read once, and is in one row" (gaps: List<Gap>) {
   expect rows.flat_map(row => row) == List.filled_by(expected.size, position => Int(position))
   expect rows.all(row => 1 <= row.size <= 8)
 }
+
+test "a long dash between two words doesn't make them one syllable" {
+  expect texts("One, two, three—you're out!") == ["One,", "two,", "three", "you're", "out!"]
+}
