@@ -44,3 +44,11 @@ test "each syllable is read once, and is in one row" (gaps: List<Gap>) {
 test "a long dash between two words doesn't make them one syllable" {
   expect texts("One, two, three—you're out!") == ["One,", "two,", "three", "you're", "out!"]
 }
+
+// These are all of Unicode 14's dash punctuation.
+const dashes = "-֊\u{5be}᐀᠆‐‑‒–—―⸗⸚⸺⸻⹀⹝〜〰゠︱︲﹘﹣－\u{10ead}"
+
+test "every dash parts two syllables, with or without spaces" {
+  gap = each("", " ")
+  for dash in dashes.chars { expect texts("one{gap}{dash}{gap}two") == ["one", "two"] }
+}
