@@ -91,6 +91,7 @@ claims are about the calls that return.
 
 ## Where the brief was silent
 
+- A space, any dash or a middle dot parts two syllables. Other punctuation doesn't.
 - All three keys are taps, so each sings a syllable.
 - A reversal lasts until the next one, even into later verses. "Plain forward counting" means
   tapping only Forward, whichever way the hand is going.

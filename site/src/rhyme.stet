@@ -70,7 +70,7 @@ fn syllables_of(line: Str) -> List<Syllable> {
 }
 
 // Text that's pasted from a book or a dictionary may have one of the hyphen's cousins.
-fn is_mark(c: Char) -> Bool { c is '-' | '\u{2010}' | '\u{2011}' | '–' | '·' | '‧' }
+fn is_mark(c: Char) -> Bool { unicode.category(c) == :dash_punctuation or c is '·' | '‧' }
 
 fn can_be_sung(piece: Str) -> Bool {
   for c in piece.chars {
