@@ -59,3 +59,11 @@ test "a favorite who is out gets no flag, and a second press clears the choice" 
   tab.click("Favorite Gia")
   expect advice(tab) == "Pick a favorite, and a flag will show where to start."
 }
+
+test "the page says in writing what a key's crown means" {
+  tab = open_tab("/")
+  expect not tab.has_text(css(".legend"), "crown")
+  tab.click("Favorite Ada")
+  expect crowned_keys(tab).has("Forward")
+  expect tab.has_text(css(".legend"), "A key with a crown keeps your favorite on course.")
+}
