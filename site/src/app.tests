@@ -1,5 +1,5 @@
 import test_tabs { css, open_tab }
-import ./helpers { SilentChoir, forward }
+import ./helpers { SilentChoir, forward, use_rhyme }
 
 with test_tabs, Choir = SilentChoir {}
 
@@ -95,4 +95,17 @@ test "the keys are in sight on a small laptop" {
   tab.resize(1366, 640)
   keys = tab.bounding_box(css(".keys"))
   expect keys.y + keys.height <= 640.0
+}
+
+test "nothing is told only to a mouse that hovers" {
+  tab = open_tab("/")
+  use_rhyme(tab, "one two")
+  tab.click("Favorite Gia")
+  for _ in 0..=12 {
+    expect tab.count(css("main [title], main title")) == 0
+    forward(tab, 1)
+  }
+
+  tab.click("Change rhyme")
+  expect tab.count(css("main [title], main title")) == 0
 }
