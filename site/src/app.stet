@@ -88,6 +88,7 @@ view Page() {
       <Transport/>
       <p class="legend muted">
         "Each key sings one syllable. Skip hops over a child, and Reverse turns the count round."
+        if play.game.favorite is not none { " A key with a crown keeps your favorite on course." }
       </p>
     </div>
     <div class="panels">

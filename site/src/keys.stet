@@ -63,9 +63,7 @@ view Key(tap: Tap, children: view()) {
       }
     </span>
     if @spares_favorite {
-      <span class="crown" title="This key keeps your favorite on course">
-        <Icon name={icons.crown}/>
-      </span>
+      <span class="crown"><Icon name={icons.crown}/></span>
     }
     <span class="cap"><shortcuts.KeyCaps keys={letter(tap)}/></span>
   </button>
