@@ -64,6 +64,8 @@ page is given, and say nothing of what it draws from them.
   once, and not again while it's held.
 - A tap asks just the child that it lands on to sing. A child who is asked has their own note sent
   to the synth, once, unless the sound is off or the tab is hidden.
+- Apart from the chord, only a tap, trying a note and the closing solo ask anyone to sing, and none
+  of them asks a child who is out.
 - Your own ring isn't written while you're playing one that came in a link.
 
 The first two cover handlers that are added later, by listing who may call what. They let off the

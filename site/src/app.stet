@@ -57,6 +57,10 @@ claim never uses play.tap except [keys.hear, Keys, autoplay.start, autoplay.keep
 claim never uses Game.start_from except [play.start_from]
 claim never uses play.start_from except [Favorite, RingEditor]
 
+// Each of these three claims that its singer is still in, so nobody who is out joins the melody.
+claim never uses sound.sing except [play.tap, play.set_note, sound.sing_solo]
+claim never uses Choir.sing except [sound.sing]
+
 // The player's own ring is written in one place, which a ring from a link never reaches.
 claim never uses Storage.set except [saving.keep_as_own]
 claim never uses saving.keep_as_own except [saving.save]

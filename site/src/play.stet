@@ -97,6 +97,7 @@ pub fn rename(name: Str) {
 pub fn set_note(note: Note) {
   claim if sound.sing never called { identical(@game.count, old @game.count) }
   claim before sound.sing(_, _, _) { identical(@game.count, old @game.count) }
+  claim before sound.sing(singer, _, _) { @game.count.singers.has(singer) }
 
   @game.set_note(@selected, note)
   if @game.count.singers.has(@selected) { sound.sing(@selected, "la") }

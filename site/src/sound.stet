@@ -49,13 +49,19 @@ task hold_chord {
   Choir.hold(@held)
 }
 
+fn sing_solo() {
+  claim before sing(singer, _, _) { play.game.count.singers.has(singer) }
+
+  sing(play.game.count.next_singer(), "la", length: solo_length)
+}
+
 task finish_song {
   restart on play.game.count.is_over(), play.taps_sung
 
   @has_chord_ended = false
   if not play.game.count.is_over() { return }
   await sleep(600ms)
-  sing(play.game.count.next_singer(), "la", length: solo_length)
+  sing_solo()
   await sleep(closing_chord - 600ms)
   @has_chord_ended = true
 }
