@@ -69,9 +69,9 @@ page is given, and say nothing of what it draws from them.
 - Your own ring isn't written while you're playing one that came in a link.
 
 The first two cover handlers that are added later, by listing who may call what. They let off the
-whole of each panel that they list, so which of its buttons makes the call is only tested. Nor would
-they stop a new function in play.stet from swapping in another game, such as a copy that it had
-kept. All four rely on Stet's experimental model of a page.
+whole of the rhyme's dialog, so which of its buttons makes the call is only tested. Nor would they
+stop a new function in play.stet from swapping in another game, such as a copy that it had kept.
+All five rely on Stet's experimental model of a page.
 
 ### Only tested
 

@@ -21,7 +21,8 @@ import ./words
 with Choir = Synth {}
 
 // A new count brings everybody back in, so these claims list every way to start one. They cover
-// all of the page's handlers and tasks, including any that's added later.
+// all of the page's handlers and tasks, including any that's added later. An exception lets off
+// all of a view, so each button that's listed is a view of its own.
 claim never uses Count.new except [
   Game.start_over,
   Game.set_rhyme,
@@ -34,15 +35,16 @@ claim never uses Count.new except [
 // Start over does, and so does Sing it for me once the count is over.
 claim never uses Game.start_over except [play.start_over]
 claim never uses play.start_over except [autoplay.start_over, autoplay.start]
-claim never uses autoplay.start_over except [Transport]
+claim never uses autoplay.start_over except [autoplay.StartOverButton]
+claim never uses autoplay.start except [autoplay.PlayButton]
 
 // So does a new rhyme, or a child who joins or leaves between counts.
 claim never uses Game.set_rhyme except [play.set_rhyme]
 claim never uses play.set_rhyme except [rhyme_editor.RhymeEditor]
 claim never uses Game.add_child except [play.add_child]
-claim never uses play.add_child except [RingEditor]
+claim never uses play.add_child except [ring_editor.AddButton]
 claim never uses Game.remove_child except [play.remove_child]
-claim never uses play.remove_child except [RingEditor]
+claim never uses play.remove_child except [ring_editor.RemoveButton]
 
 // A whole game is made only from what's saved or linked, and replaces this one only in two ways.
 claim never uses Game.first except [saving.saved, saving.game_of]
@@ -53,9 +55,9 @@ claim never uses router.push except [Sharing]
 
 // Only the keys and autoplay use up syllables, and only two buttons move the hand without one.
 claim never uses Game.tap except [play.tap]
-claim never uses play.tap except [keys.hear, Keys, autoplay.start, autoplay.keep_time]
+claim never uses play.tap except [keys.hear, keys.Key, autoplay.start, autoplay.keep_time]
 claim never uses Game.start_from except [play.start_from]
-claim never uses play.start_from except [Favorite, RingEditor]
+claim never uses play.start_from except [favorite.MoveHandButton, ring_editor.CountFromButton]
 
 // Each of these three claims that its singer is still in, so nobody who is out joins the melody.
 claim never uses sound.sing except [play.tap, play.set_note, sound.sing_solo]

@@ -33,16 +33,24 @@ task keep_time {
 
 pub view Transport() {
   <div class="transport">
-    <button class="play" on.click={if @is_playing { stop() } else { start() }}>
-      <Icon name={if @is_playing { icons.pause } else { icons.play }}/>
-      if @is_playing { "Pause" } else { "Sing it for me" }
-    </button>
+    <PlayButton/>
     <label>
       "Tempo"
       <input type="range" min="80" max="480" step="20" value={edit @beats_a_minute}/>
     </label>
-    <button class.primary={play.game.count.is_over()} on.click={start_over()}>
-      <Icon name={icons.rotate_ccw}/>"Start over"
-    </button>
+    <StartOverButton/>
   </div>
+}
+
+view PlayButton() {
+  <button class="play" on.click={if @is_playing { stop() } else { start() }}>
+    <Icon name={if @is_playing { icons.pause } else { icons.play }}/>
+    if @is_playing { "Pause" } else { "Sing it for me" }
+  </button>
+}
+
+view StartOverButton() {
+  <button class.primary={play.game.count.is_over()} on.click={start_over()}>
+    <Icon name={icons.rotate_ccw}/>"Start over"
+  </button>
 }

@@ -15,13 +15,17 @@ pub view Favorite() {
     </div>
     <div class="advice">
       <p>{words.advice(play.game)}</p>
-      if play.game.suggested_start() is some(start) and start != play.game.count.next_singer() {
-        <button class="primary" on.click={play.start_from(start)}>
-          <Icon name={icons.flag}/>"Move the hand"
-        </button>
-      }
+      <MoveHandButton/>
     </div>
   </section>
+}
+
+view MoveHandButton() {
+  if play.game.suggested_start() is some(start) and start != play.game.count.next_singer() {
+    <button class="primary" on.click={play.start_from(start)}>
+      <Icon name={icons.flag}/>"Move the hand"
+    </button>
+  }
 }
 
 view Face(seat: Seat, child: Child) {

@@ -9,9 +9,7 @@ pub view RingEditor() {
   <section class="card" id="ring-editor" tabindex="-1">
     <header>
       <h2>"Give each child a note"</h2>
-      <button class="small" disabled={not play.game.can_add()} on.click={play.add_child()}>
-        <Icon name={icons.plus}/>"Add a child"
-      </button>
+      <AddButton/>
     </header>
     <ChildEditor child={play.game.children[play.selected]}/>
     <div class="tunings" role="group" aria-label="Tune the whole ring">
@@ -37,8 +35,6 @@ pub view RingEditor() {
 }
 
 view ChildEditor(child: Child) {
-  live can_start = play.game.count.singers.has(play.selected) and not play.game.count.is_over()
-
   <div class="who">
     <button class="icon ghost" aria-label="Previous child" on.click={play.select_neighbor(-1)}>
       <Icon name={icons.chevron_left}/>
@@ -55,12 +51,28 @@ view ChildEditor(child: Child) {
     <button class="icon ghost" aria-label="Next child" on.click={play.select_neighbor(1)}>
       <Icon name={icons.chevron_right}/>
     </button>
-    <button class="small" disabled={not @can_start} on.click={play.start_from(play.selected)}>
-      "Count from here"
-    </button>
-    <button class="small" disabled={not play.game.can_remove()} on.click={play.remove_child()}>
-      "Remove"
-    </button>
+    <CountFromButton/>
+    <RemoveButton/>
   </div>
   <Piano chosen={child.note} on.pick={play.set_note(value)}/>
+}
+
+view AddButton() {
+  <button class="small" disabled={not play.game.can_add()} on.click={play.add_child()}>
+    <Icon name={icons.plus}/>"Add a child"
+  </button>
+}
+
+view RemoveButton() {
+  <button class="small" disabled={not play.game.can_remove()} on.click={play.remove_child()}>
+    "Remove"
+  </button>
+}
+
+view CountFromButton() {
+  live can_start = play.game.count.singers.has(play.selected) and not play.game.count.is_over()
+
+  <button class="small" disabled={not @can_start} on.click={play.start_from(play.selected)}>
+    "Count from here"
+  </button>
 }
