@@ -78,6 +78,7 @@ All five rely on Stet's experimental model of a page.
 - **That the controls call those rules, and the page shows their answers.** play.tests uses the
   keys, the ring's editor, the rhyme and the other controls of a count beside a slow model. It
   compares who is out, the flag, the crowns, the tune, and the notes that are to be sung and held.
+  app.tests presses every other control that Tab reaches, and sees that the count stays as it was.
 - **What's heard.** site/test/listen.py records the built page in Chromium. It checks that all 25
   notes are within a fifth of a semitone, that the chord grows, holds and is released, that the last
   child sings alone, and that nothing clips. It renders offline, so it doesn't try a real speaker or

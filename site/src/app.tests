@@ -1,4 +1,4 @@
-import test_tabs { css, open_tab }
+import test_tabs { BrowserTab, css, open_tab }
 import ./helpers { SilentChoir, forward, use_rhyme }
 
 with test_tabs, Choir = SilentChoir {}
@@ -108,4 +108,36 @@ test "nothing is told only to a mouse that hovers" {
 
   tab.click("Change rhyme")
   expect tab.count(css("main [title], main title")) == 0
+}
+
+const counting_controls: List<Text> = [
+  "Forward", "Skip", "Reverse", "Sing it for me", "Start over", "Move the hand", "Count from here",
+]
+
+fn tab_stops(tab: BrowserTab) -> List<Text> {
+  tab.focus("Copy link")
+  var names = List<Text>()
+  while tab.count(css(":focus")) == 1 and not names.has(tab.name_of(css(":focus"))) {
+    names.push(tab.name_of(css(":focus")))
+    tab.press("tab")
+  }
+
+  names
+}
+
+// No claim can say who may assign to play.game. So this finds the controls for itself, and covers
+// one that's added later, such as an Undo.
+test "no other control brings a child back, uses a syllable or moves the hand" {
+  set_time_limit(3m)
+  tab = open_tab("/")
+  use_rhyme(tab, "one two")
+  forward(tab, 3)
+  controls = tab_stops(tab).filter(name => not counting_controls.has(name))
+  expect controls.has("Bo, E4, out") and controls.has("Moonlit")
+  for control in controls {
+    tab.press_in(control, "enter")
+    tab.press("escape")
+    expect tab.texts(css(".out .name")) == ["Bo"] and tab.texts(css(".next .name")) == ["Dev"]
+    expect tab.texts(css(".progress")) == ["Verse 2 of 6 · 1 of 2 sung"]
+  }
 }
