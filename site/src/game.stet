@@ -132,6 +132,11 @@ pub fn Game.setup(self) -> Setup {
 // Returns none if the setup has no rhyme, or too few or too many children.
 pub fn Game.from(setup: Setup) -> Game? {
   claim if result is some(game) { game.count.is_new() and game.children == setup.children }
+  claim if result is some(game) {
+    is_in_ring = setup.favorite is some(seat) and seat < setup.children.size
+    game.rhyme.source == setup.rhyme
+      and game.favorite == if is_in_ring { setup.favorite } else { none }
+  }
 
   rhyme = Rhyme(setup.rhyme) catch _ { return none }
   size = try RingSize.of(setup.children.size)

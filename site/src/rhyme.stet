@@ -14,6 +14,8 @@ pub type Rhyme { pub readonly source: Text, pub readonly syllables: List<Syllabl
   claim 1 <= @syllables.size <= most_syllables
 
 pub fn Rhyme.new(source: Str) -> Rhyme fails Problem {
+  claim if succeeds { result.source == source }
+
   if source.size > most_bytes { fail Problem.too_much_text }
   syllables = source.lines().flat_map(line => syllables_of(line))
   if syllables.is_empty() { fail Problem.no_syllables }
