@@ -81,8 +81,9 @@ All five rely on Stet's experimental model of a page.
   app.tests presses every other control that Tab reaches, and sees that the count stays as it was.
 - **What's heard.** site/test/listen.py records the built page in Chromium. It checks that all 25
   notes are within a fifth of a semitone, that the chord grows, holds and is released, that the last
-  child sings alone, and that nothing clips. It renders offline, so it doesn't try a real speaker or
-  the browser's rule about when sound may start. Nothing checks how the vowels and consonants sound.
+  child sings alone, and that nothing clips. Those are rendered offline. It also listens in real
+  time to the first key press, under the browser's rule about when sound may start. Nothing tries a
+  real speaker, or checks how the vowels and consonants sound.
 - Splitting a rhyme into syllables, the picture, the page's sentences, the tempo, saving and links.
 
 ### Checked at run time

@@ -36,6 +36,7 @@ def find_program():
 def launch():
     with tempfile.TemporaryDirectory(ignore_cleanup_errors=True) as profile:
         flags = ["--headless", "--remote-debugging-pipe", f"--user-data-dir={profile}"]
+        flags.append("--autoplay-policy=document-user-activation-required")
         if os.geteuid() == 0:
             flags.append("--no-sandbox")  # Chromium can't have its sandbox as root.
         # Chromium reads commands from descriptor 3, and answers on 4.

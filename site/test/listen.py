@@ -202,6 +202,18 @@ def a_tap_wakes_sound_that_was_put_to_sleep(open_page):
     return page
 
 
+def the_first_key_press_is_heard_in_real_time(browser, site):
+    """This has the browser's own AudioContext, which may start only after a real press."""
+    meter = pathlib.Path(__file__).with_name("meter.js").read_text()
+    tab = chromium.Tab(browser, site, meter)
+    tab.run("meter.waitFor(() => document.querySelector('.keys'))")
+    assert tab.run("meter.isSoundBarred()"), "the browser allows sound before any press"
+    for kind in ["keyDown", "keyUp"]:
+        tab.call("Input.dispatchKeyEvent", type=kind, key="f", text="f")
+    assert tab.run(f"meter.waitFor(() => meter.level() > {AUDIBLE})"), "nothing was heard"
+    tab.close()
+
+
 def main():
     signal.signal(signal.SIGALRM, lambda *_: sys.exit("The page didn't finish in five minutes."))
     signal.alarm(300)
@@ -224,6 +236,7 @@ def main():
             except AssertionError as problem:
                 failures += 1
                 print(f"FAILED: {scene.__name__.replace('_', ' ')}: {problem}")
+        the_first_key_press_is_heard_in_real_time(browser, site)
     return 1 if failures else 0
 
 
