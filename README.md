@@ -12,6 +12,17 @@ It's written in Stet, whose pages are experimental. It has been tried only in Ch
     stet prove          # proves its claims
     stet release        # writes the site to site/dist
 
+## Questions for the owner
+
+- **Should a rhyme or notes that are replaced be kept?** Only one ring is saved. Using a classic
+  replaces your own rhyme for good, **Tune them all** replaces the notes that you picked, and Cancel
+  or Escape drops a draft. None of them asks first. The page could ask, or keep a list of rhymes.
+- **Should a ring from a link be saved anywhere?** Changes to it are only in the address and the
+  browser's history, even if the link was your own. A button could make it your own ring.
+- **May the hand be moved in the middle of a rhyme?** It may now, so a child can be given two
+  syllables running. That's how a new suggestion is followed after a skip or a reversal. Otherwise
+  the suggestion would have to be a list of keys to tap.
+
 ## How to play
 
 | Key | What it does |
@@ -50,7 +61,8 @@ These hold for every ring, every length of rhyme and any mix of taps:
 - Changing a name, a note or the favorite leaves the count as it was, and no child can be added or
   removed while it's under way.
 - Merging a tab's edit into what's saved changes only the rhyme, names and notes that were edited,
-  and drops no child but one that was removed. Merging newcomers and the favorite is only tested.
+  and drops no child but one that was removed. Merging newcomers and the favorite is only tested,
+  and so is that the page saves by this merge.
 
 Here a child is a seat and a rhyme is a number of syllables. The proofs stop at the answers that the
 page is given, and say nothing of what it draws from them.
@@ -60,13 +72,14 @@ page is given, and say nothing of what it draws from them.
 - Once the page has loaded, only these can start a new count: **Start over**, **Sing it for me**
   when the count is over, a different rhyme, a child who joins or leaves, going between a friend's
   ring and your own, and another tab's change before the first tap.
-- Only the three keys and **Sing it for me** use up syllables. A press on the keyboard taps at most
+- Only the three keys and **Sing it for me** use up syllables. A press of F, S or R taps at most
   once, and not again while it's held.
 - A tap asks just the child that it lands on to sing. A child who is asked has their own note sent
   to the synth, once, unless the sound is off or the tab is hidden.
 - Apart from the chord, only a tap, trying a note and the closing solo ask anyone to sing, and none
   of them asks a child who is out.
-- Your own ring isn't written while you're playing one that came in a link.
+- Your own ring isn't written while you're playing one that came in a link. Noticing that it came in
+  a link is only tested.
 
 The first two cover handlers that are added later, by listing who may call what. They let off the
 whole of the rhyme's dialog, so which of its buttons makes the call is only tested. Nor would they
