@@ -12,17 +12,6 @@ It's written in Stet, whose pages are experimental. It has been tried only in Ch
     stet prove          # proves its claims
     stet release        # writes the site to site/dist
 
-## Questions for the owner
-
-- **Should a rhyme or notes that are replaced be kept?** Only one ring is saved. Using a classic
-  replaces your own rhyme for good, **Tune them all** replaces the notes that you picked, and Cancel
-  or Escape drops a draft. None of them asks first. The page could ask, or keep a list of rhymes.
-- **Should a ring from a link be saved anywhere?** Changes to it are only in the address and the
-  browser's history, even if the link was your own. A button could make it your own ring.
-- **May the hand be moved in the middle of a rhyme?** It may now, so a child can be given two
-  syllables running. That's how a new suggestion is followed after a skip or a reversal. Otherwise
-  the suggestion would have to be a list of keys to tap.
-
 ## How to play
 
 | Key | What it does |
@@ -40,6 +29,34 @@ It's written in Stet, whose pages are experimental. It has been tried only in Ch
 - **Sing it for me** taps Forward in time. You can still put in skips and reversals.
 - The rhyme, the ring and the favorite are kept in your browser, and **Copy link** shares them. A
   count that's under way isn't kept.
+
+## The owner's rules
+
+These must always hold:
+
+- An edit meant for one child never lands on another.
+- No classic or tuning loses the last rhyme of your own that you used, or the notes that you last
+  picked.
+- A ring from a link changes nothing that you've saved until you say yes to **Make this my own**.
+
+Trying things doesn't cost you your work. One rhyme and one set of notes are kept, without asking,
+and they outlast a reload.
+
+- **My own**, in the rhyme's dialog, offers what you've typed since opening it, and then the last
+  rhyme of your own that you used. Cancel and Escape drop a draft without asking.
+- **My notes**, beside the tunings, puts back the notes that the whole ring had just after you last
+  picked one on the piano. Each goes back to the same child, and a child who has joined since keeps
+  theirs. It's offered only when it would change a note, and leaves the count as it was.
+- In a ring that was saved before these were kept, the rhyme counts as your own unless it's a
+  classic, and so do the notes unless they're a tuning.
+- What's kept never goes into a link, and is neither offered nor changed while you play a ring from
+  a link.
+
+A ring from a link has **Make this my own**, which asks first. On yes, its rhyme, children and
+favorite replace your own ring, it leaves the address, and the count goes on as it was. Its rhyme
+and notes then count as your own, as in a ring that was saved before. On no, nothing changes.
+
+The hand may be moved in the middle of a rhyme, even if that gives a child two syllables running.
 
 ## The rules that it keeps
 
