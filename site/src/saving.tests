@@ -283,3 +283,32 @@ test "Back and Forward go between a friend's ring and my own, and each keeps its
   expect ring_of(tab) == mine and not tab.is_visible("Back to my own ring")
   expect ring_of(open_tab("/")) == mine
 }
+
+fn replace_bo_with_zoe(tab: BrowserTab) {
+  tab.press_in(css(".child", showing: "Bo"), "enter")
+  tab.click("Remove")
+  tab.click("Add a child")
+  tab.type("Name", "Zoe")
+}
+
+test "a name, a note or a crown for a child who has left doesn't go to a newcomer"
+    with Choir = SilentChoir {} {
+  first = open_tab("/")
+  second = open_tab("/")
+  forward(first, 1)
+  replace_bo_with_zoe(second)
+  first.click("Bo, E4")
+  match each("name", "note", "crown") {
+    "name" => first.type("Name", "Bob")
+    "note" => first.click("C6")
+    else => first.click("Favorite Bo")
+  }
+
+  for tab in [second, open_tab("/")] {
+    expect tab.texts(css(".child .name")).join(" ") == "Ada Cleo Dev Esme Finn Gia Zoe"
+    expect tab.is_visible("Zoe, E4") and tab.count(css(".child .crown")) == 0
+  }
+
+  first.reload()
+  expect ring_of(first) == ring_of(second)
+}
