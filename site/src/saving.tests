@@ -312,3 +312,41 @@ test "a name, a note or a crown for a child who has left doesn't go to a newcome
   first.reload()
   expect ring_of(first) == ring_of(second)
 }
+
+// Saves a change from elsewhere, while this tab goes on showing the old ring. Either its count has
+// begun, or it's frozen and doesn't hear the save.
+fn leave_behind(tab: BrowserTab, is_frozen: Bool, change: fn(BrowserTab)) {
+  if not is_frozen { forward(tab, 4) }
+  other = open_blank_tab(browser: "another")
+  other.store(:local, "setup", tab.stored(:local, "setup"))
+  other.visit("/")
+  change(other)
+  tab.store(:local, "setup", other.stored(:local, "setup"), is_heard: not is_frozen)
+}
+
+// Ada has the crown, Dev has the last seat of those who were saved, and Esme has just joined.
+test "no edit for a child who has left touches anyone else" with Choir = SilentChoir {} {
+  set_time_limit(5m)
+  leaver = each("Ada", "Dev", "Esme")
+  tab = open_small_ring()
+  if leaver == "Esme" { tab.click("Add a child") }
+  leave_behind(tab, each(false, true), other => {
+    make_edit(other, :remove_child, leaver, "B4")
+    if each(false, true) { other.click("Add a child") }
+    other.click("Favorite Cleo")
+  })
+
+  watcher = open_tab("/")
+  before = ring_of(watcher)
+  make_edit(tab, each(Edit.name, Edit.note, Edit.favorite, Edit.remove_child), leaver, "B5")
+  expect ring_of(watcher) == before
+}
+
+test "the ring's editor stays with its child when another tab shifts the seats"
+    with Choir = SilentChoir {} {
+  first = open_small_ring()
+  first.click("Cleo, G4")
+  make_edit(open_tab("/"), :remove_child, each("Ada", "Bo", "Dev"), "B4")
+  first.click("B5")
+  expect first.value("Name") == "Cleo" and first.is_visible("Cleo, B5")
+}
