@@ -137,8 +137,9 @@ claims are about the calls that return.
   **Back to my own ring**, the browser's Back returns to them.
 - Whenever its count is waiting for a first tap, a tab follows what has been changed in another. Its
   hand stays where it was put, unless the rhyme or who is in the ring has changed.
-- If two tabs change the same thing, the later change wins. A newcomer takes the first look that's
-  free, so a tab that's still counting takes them for the child who had that look before.
+- If two tabs change the same thing, the later change wins. A name, a note, a crown or a removal
+  for a child who has left in another tab isn't saved. The ring's editor stays with its child when
+  the seats shift.
 
 ## The code
 

@@ -14,7 +14,27 @@ const stock_names: List<Text> = [
 ]
 
 pub type Look = Int where 0 <= it < most_children
-pub data Child is Json { name: Text, note: Note, look: Look }
+pub data Child is Json { name: Text, note: Note, look: Look, serial: Int? = none }
+
+// This says who a child is, since seats shift and a look is used again. The children of the first
+// ring have no serial, and nor do those who were saved before there were any.
+pub fn Child.id(self) -> Int { @serial else Int(@look) }
+
+fn are_distinct(children: [Child]) -> Bool {
+  claim result == every later in 0..children.size {
+    every earlier in 0..later { children[earlier].id() != children[later].id() }
+  }
+
+  for seat, child in children {
+    if children[..seat].any(other => other.id() == child.id()) { return false }
+  }
+
+  true
+}
+
+fn numbered(children: [Child], first_serial: Int) -> List<Child> {
+  List.filled_by(children.size, seat => Child { ..children[seat], serial: first_serial + seat })
+}
 
 // A name is kept as it was typed, so it may be blank or too long to draw.
 pub fn Child.label(self) -> Text {
@@ -30,6 +50,7 @@ pub type Game {
 }
   claim @count.ring_size == @children.size and @count.rhyme_length == @rhyme.syllables.size
   claim if @favorite is some(seat) { seat < @children.size }
+  claim are_distinct(@children)
   // Only these four start a new count, so nothing else can bring back a child who is out.
   claim every method except [start_over, set_rhyme, add_child, remove_child] {
     @count.continues(old @count)
@@ -50,8 +71,7 @@ pub fn Game.first() -> Game {
 // What's saved, and what goes in a link.
 pub data Setup is Json { rhyme: Text, children: List<Child>, favorite: Seat? = none }
 
-// Takes on only what differs between `before` and `after`. Seats shift as children come and go, so
-// a child is known here by their look.
+// Takes on only what differs between `before` and `after`.
 pub fn Setup.with_changes(self, before: Setup, after: Setup) -> Setup {
   claim if self == before { result == after }
   claim result.rhyme == if after.rhyme == before.rhyme { @rhyme } else { after.rhyme }
@@ -59,15 +79,26 @@ pub fn Setup.with_changes(self, before: Setup, after: Setup) -> Setup {
   // Whatever has been saved of a child stays, unless it's what was changed.
   claim if self != before {
     every child in @children {
-      match (before.child_with(child.look), after.child_with(child.look)) {
+      match (before.child_with(child.id()), after.child_with(child.id())) {
         (some(was), some(now)) => any kept in result.children {
-          kept.look == child.look
+          kept.id() == child.id()
+            and kept.look == child.look
             and kept.name == (if now.name == was.name { child.name } else { now.name })
             and kept.note == (if now.note == was.note { child.note } else { now.note })
         }
         (some(_), none) => true
         (none, _) => result.children.has(child)
       }
+    }
+  }
+
+  // A crown that's given to a child who has left, or taken from one, leaves the favorite alone.
+  spec meant = if after.favorite_id() is none { before.favorite_id() } else { after.favorite_id() }
+  claim if meant is some(id) and before.child_with(id) is not none and @child_with(id) is none {
+    if result.children.any(child => @favorite_id() == child.id()) {
+      result.favorite_id() == @favorite_id()
+    } else {
+      result.favorite is none
     }
   }
 
@@ -79,28 +110,32 @@ pub fn Setup.with_changes(self, before: Setup, after: Setup) -> Setup {
 
   if self == before { return after }
   edited = @children.map(child => child.with_changes(before, after))
-  staying = edited.filter(child => not is_removed(child.look, before, after))
+  staying = edited.filter(child => not is_removed(child.id(), before, after))
   var children = if staying.size < fewest_children { edited } else { staying }
   for seat, child in after.children {
-    if before.child_with(child.look) is none { seat_newcomer(edit children, seat, child) }
+    invariant every seated in children {
+      @child_with(seated.id()) is not none or before.child_with(seated.id()) is none
+    }
+
+    if before.child_with(child.id()) is none { seat_newcomer(edit children, seat, child) }
   }
 
-  is_new_favorite = match before.favorite_look() {
-    some(look) => after.favorite_look() != look and not is_removed(look, before, after)
-    none => after.favorite is not none
-  }
-
-  chosen = if is_new_favorite { after.favorite_look() } else { @favorite_look() }
+  // The crown moves only if the child who was given it, or else lost it, is still in the ring.
+  (had_crown, has_crown) = (before.favorite_id(), after.favorite_id())
+  touched = if has_crown is none { had_crown } else { has_crown }
+  is_in_both = children.any(child => touched == child.id())
+    and after.children.any(child => touched == child.id())
+  chosen = if has_crown != had_crown and is_in_both { has_crown } else { @favorite_id() }
   Setup {
     rhyme: if after.rhyme == before.rhyme { @rhyme } else { after.rhyme },
-    favorite: children.find_where(child => chosen == child.look).map(seat => Seat(seat)),
+    favorite: children.find_where(child => chosen == child.id()).map(seat => Seat(seat)),
     children,
   }
 }
 
 fn Child.with_changes(self, before: Setup, after: Setup) -> Child {
-  was = before.child_with(@look) else return self
-  now = after.child_with(@look) else return self
+  was = before.child_with(@id()) else return self
+  now = after.child_with(@id()) else return self
   Child {
     ..self,
     name: if now.name == was.name { @name } else { now.name },
@@ -108,30 +143,38 @@ fn Child.with_changes(self, before: Setup, after: Setup) -> Child {
   }
 }
 
-fn is_removed(look: Look, before: Setup, after: Setup) -> Bool {
-  before.child_with(look) is not none and after.child_with(look) is none
+fn is_removed(id: Int, before: Setup, after: Setup) -> Bool {
+  before.child_with(id) is not none and after.child_with(id) is none
 }
 
 // Another tab's newcomer may have taken the same look, and then this one gets the next.
 fn seat_newcomer(edit children: List<Child>, seat: Size, child: Child) {
   if children.size >= most_children { return }
   is_taken = children.any(other => other.look == child.look)
-  children.insert(min(seat, children.size), if is_taken { newcomer(children) } else { child })
+  seated = if is_taken { newcomer(children, child.id()) } else { child }
+  children.insert(min(seat, children.size), seated)
 }
 
-fn Setup.child_with(self, look: Look) -> Child? {
-  @children.first_where(child => child.look == look)
-}
+fn Setup.child_with(self, id: Int) -> Child? { @children.first_where(child => child.id() == id) }
 
-fn Setup.favorite_look(self) -> Look? { @children.get(try @favorite)?.look }
+fn Setup.favorite_id(self) -> Int? { @children.get(try @favorite)?.id() }
 
 pub fn Game.setup(self) -> Setup {
   Setup { rhyme: @rhyme.source, children: @children, favorite: @favorite }
 }
 
-// Returns none if the setup has no rhyme, or too few or too many children.
+// Returns none if the setup has no rhyme, or too few or too many children. One that was written
+// by hand may not tell its children apart, and then they're numbered.
 pub fn Game.from(setup: Setup) -> Game? {
-  claim if result is some(game) { game.count.is_new() and game.children == setup.children }
+  claim if result is some(game) {
+    game.count.is_new()
+      and game.children.size == setup.children.size
+      and every seat, child in game.children {
+        child == Child { ..setup.children[seat], serial: child.serial }
+      }
+  }
+
+  claim if result is some(game) and are_distinct(setup.children) { game.children == setup.children }
   claim if result is some(game) {
     is_in_ring = setup.favorite is some(seat) and seat < setup.children.size
     game.rhyme.source == setup.rhyme
@@ -140,26 +183,30 @@ pub fn Game.from(setup: Setup) -> Game? {
 
   rhyme = Rhyme(setup.rhyme) catch _ { return none }
   size = try RingSize.of(setup.children.size)
-  var game = Game { count: Count(size, rhyme.length()), rhyme, children: setup.children }
+  children = if are_distinct(setup.children) { setup.children } else { numbered(setup.children, 0) }
+  var game = Game { count: Count(size, rhyme.length()), rhyme, children }
   game.set_favorite(setup.favorite)
   game
 }
 
-// The other game, but with this one's count if only names, notes or the favorite differ. A child's
-// look never changes, so it says who they are.
+// The other game, but with this one's count if only names, notes or the favorite differ.
 pub fn Game.updated_to(self, take other: Game) -> Game {
   claim result.setup() == other.setup()
-  claim if @rhyme == other.rhyme and @looks() == other.looks() {
+  claim if @rhyme == other.rhyme and @ids() == other.ids() {
     identical(result.count, @count)
   } else {
     identical(result.count, other.count)
   }
 
-  if @rhyme != other.rhyme or @looks() != other.looks() { return other }
+  if @rhyme != other.rhyme or @ids() != other.ids() { return other }
   Game { ..other, count: @count }
 }
 
-fn Game.looks(self) -> List<Look> { @children.map(child => child.look) }
+fn Game.ids(self) -> List<Int> { @children.map(child => child.id()) }
+
+pub fn Game.seat_of(self, id: Int) -> Seat? {
+  @children.find_where(child => child.id() == id).map(seat => Seat(seat))
+}
 
 fn stock_child(look: Look, note: Note) -> Child { Child { name: stock_names[look], note, look } }
 
@@ -254,7 +301,8 @@ pub fn Game.retune(edit self, tuning: Tuning) {
 pub fn Game.can_add(self) -> Bool { not @is_under_way() and @children.size < most_children }
 pub fn Game.can_remove(self) -> Bool { not @is_under_way() and @children.size > fewest_children }
 
-pub fn Game.add_child(edit self) {
+pub fn Game.add_child(edit self, serial: Int) {
+  require @seat_of(serial) is none
   claim if old @is_under_way() or old @children.size == most_children {
     identical(self, old self)
   } else {
@@ -264,7 +312,7 @@ pub fn Game.add_child(edit self) {
   claim @favorite == old @favorite and identical(@rhyme, old @rhyme)
 
   if not @can_add() { return }
-  @children.push(newcomer(@children))
+  @children.push(newcomer(@children, serial))
   @count = Count(@children.size, @count.rhyme_length)
 }
 
@@ -291,11 +339,11 @@ pub fn Game.remove_child(edit self, seat: Seat) {
 }
 
 // A new child gets a look that nobody has, and a note that nobody has if there's one left.
-fn newcomer(children: [Child]) -> Child {
+fn newcomer(children: [Child], serial: Int) -> Child {
   looks = List.filled_by(most_children, look => Look(look))
   look = looks.first_where(look => children.all(child => child.look != look))
     else panic("there are as many looks as seats")
   tune = Tuning.playground.notes
   note = tune.first_where(note => children.all(child => child.note != note)) else tune[look]
-  stock_child(look, note)
+  Child { ..stock_child(look, note), serial }
 }

@@ -12,15 +12,15 @@ test "the favorite stays with their child when another leaves" {
 test "a newcomer takes a look and a note that are free" {
   var game = Game.first()
   game.remove_child(1)
-  game.add_child()
-  game.add_child()
+  game.add_child(100)
+  game.add_child(101)
   expect names(game) == "Ada Cleo Dev Esme Finn Gia Bo Hugo"
   expect game.note_of(6) == 64 and game.note_of(7) == 79
 }
 
 test "a ring has from two to twelve children" {
   var game = Game.first()
-  for _ in 0..20 { game.add_child() }
+  for serial in 100..120 { game.add_child(serial) }
   expect game.children.size == 12
   for _ in 0..20 { game.remove_child(0) }
   expect names(game) == "Kofi Luz"
@@ -29,7 +29,7 @@ test "a ring has from two to twelve children" {
 test "nobody joins or leaves in the middle of a count" {
   var game = Game.first()
   _ = game.tap(:forward)
-  game.add_child()
+  game.add_child(100)
   game.remove_child(3)
   expect game.children.size == 7 and game.count.melody == [0]
 }
@@ -68,13 +68,22 @@ test "a change to a child who has left in another tab doesn't bring them back" {
 
 test "two tabs together leave from two to twelve children" {
   var smallest = Game.first(), largest = Game.first(), fewer = Game.first(), more = Game.first()
-  for _ in 0..5 {
+  for serial in 100..105 {
     smallest.remove_child(2)
-    largest.add_child()
+    largest.add_child(serial)
   }
 
   fewer.remove_child(0)
-  more.add_child()
+  more.add_child(200)
   expect merged(smallest, Game.first(), fewer) == smallest
   expect merged(largest, Game.first(), more) == largest
+}
+
+test "children who were given the same look by hand are told apart" {
+  twin = Game.first().children[0]
+  before = Game.from(Setup { rhyme: "la", children: [twin, twin] }) else panic("it's playable")
+  var theirs = copy before, after = copy before
+  theirs.set_favorite(0)
+  after.rename(1, "Zoë")
+  expect names(merged(theirs, before, after)) == "Ada Zoë"
 }

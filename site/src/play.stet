@@ -2,7 +2,7 @@
 // the Choir, so a function that makes one can't claim what they hold. The claims in app.stet cover
 // those too, by saying which may reach each of the methods that change the count.
 import ./choir { Choir }
-import ./count { Seat, Tap }
+import ./count { Seat, Tap, most_children }
 import ./game { Game }
 import ./layout
 import ./notes { Note, Tuning }
@@ -42,8 +42,9 @@ pub fn tap(kind: Tap) {
 }
 
 pub fn load(take loaded: Game) {
+  shown = @game.children[@selected].id()
   @game = loaded
-  @selected = min(@selected, @game.children.size - 1)
+  @selected = @game.seat_of(shown) else min(@selected, @game.children.size - 1)
   rest_hand()
 }
 
@@ -110,7 +111,7 @@ pub fn retune(tuning: Tuning) {
 }
 
 pub fn add_child() {
-  @game.add_child()
+  @game.add_child(new_serial())
   @selected = @game.children.size - 1
   rest_hand()
 }
@@ -120,6 +121,9 @@ pub fn remove_child() {
   @selected = min(@selected, @game.children.size - 1)
   rest_hand()
 }
+
+// It's random so that two tabs don't give out the same one, and it can't be taken for a look.
+fn new_serial() -> Int { most_children + Random.below(1_000_000_000_000_000) }
 
 fn rest_hand() {
   Choir.cut_short()

@@ -39,7 +39,9 @@ view ChildEditor(child: Child) {
     <button class="icon ghost" aria-label="Previous child" on.click={play.select_neighbor(-1)}>
       <Icon name={icons.chevron_left}/>
     </button>
+    // If the child leaves in the middle of a name, the rest of it mustn't go to the next one.
     <input
+      key={child.id()}
       aria-label="Name"
       autocomplete="off"
       maxlength={longest_name}

@@ -350,3 +350,14 @@ test "the ring's editor stays with its child when another tab shifts the seats"
   first.click("B5")
   expect first.value("Name") == "Cleo" and first.is_visible("Cleo, B5")
 }
+
+test "a ring or a link from before children had serials opens as it was"
+    with Choir = SilentChoir {} {
+  ring = `{"rhyme":"one two","children":[{"name":"Pip","note":61,"look":5},`
+    + `{"name":"Quin","note":83,"look":0}],"favorite":1}`
+  tab = open_blank_tab()
+  is_link = each(false, true)
+  if not is_link { tab.store(:local, "setup", ring) }
+  tab.visit(if is_link { "/?ring={ring}" } else { "/" })
+  expect ring_of(tab) == ("one two", ["Pip sings C♯4", "Quin sings B5"], ["Quin"])
+}
