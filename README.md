@@ -20,6 +20,8 @@ It's written in Stet, whose pages are experimental. It has been tried only in Ch
 | **Skip** (S) | The hand hops over one child, and the one after sings. |
 | **Reverse** (R) | The hand turns round, and the child behind sings. The count stays turned. |
 
+- A key that types a letter that isn't Latin taps as the key in its place on a US keyboard does.
+  Where it types a Latin one, as on Dvorak, the letter decides. Typing in a field taps nothing.
 - **Change rhyme** takes your own, of up to 120 syllables, marked as in `po-ta-to`. If you look
   at a classic there, **My own** brings back what you last typed.
 - Pick a child in the picture to give them a name and a note, or to count from them. A ring has

@@ -1,5 +1,6 @@
 // The three keys that tap out the rhyme.
 import icons { Icon }
+import unicode
 import widgets/shortcuts
 import ./count { Tap }
 import ./forecast
@@ -28,7 +29,20 @@ pub fn hear(event: KeyEvent) {
   claim play.tap.calls.size <= if event.repeat { 0 } else { 1 }
 
   if event.repeat { return }
-  if @listener.press(event, @commands) is some(tap) { play.tap(tap) }
+  if @listener.press(in_latin(event), @commands) is some(tap) { play.tap(tap) }
+}
+
+// A letter that isn't Latin stands for the one that a US keyboard has in its place.
+fn in_latin(event: KeyEvent) -> KeyEvent {
+  us_letter = event.code.strip_prefix("Key") else return event
+  (letters, _) = unicode.split_prefix_where(event.key, is_non_latin_letter)
+  if letters.is_empty() { event } else { KeyEvent { ..event, key: us_letter.lower_ascii() } }
+}
+
+// Unicode calls the vowels of scripts such as Hindi's marks, and not letters.
+fn is_non_latin_letter(c: Char) -> Bool {
+  (unicode.is_letter(c) or unicode.category(c) is :nonspacing_mark | :spacing_mark)
+    and unicode.script(c) is not :latin | :inherited
 }
 
 pub view Keys() {
