@@ -63,8 +63,8 @@ claim never uses play.start_from except [favorite.MoveHandButton, ring_editor.Co
 claim never uses sound.sing except [play.tap, play.set_note, sound.sing_solo]
 claim never uses Choir.sing except [sound.sing]
 
-// The player's own ring is written in one place, which a ring from a link never reaches.
-claim never uses Storage.set except [saving.keep_as_own]
+// The player's own ring is written only by these, and none of them writes for a ring from a link.
+claim never uses Storage.set except [saving.keep_as_own, saving.keep_rhyme]
 claim never uses saving.keep_as_own except [saving.save]
 
 view Page() {

@@ -30,6 +30,29 @@ pub fn use_rhyme(tab: BrowserTab, source: Str) {
   tab.click("Use this rhyme")
 }
 
+pub fn use_classic(tab: BrowserTab, title: Str) {
+  tab.click("Change rhyme")
+  tab.click(title)
+  tab.click("Use this rhyme")
+}
+
+// Returns what My own puts in the field of a dialog that has just been opened, if it's offered.
+pub fn own_rhyme(tab: BrowserTab) -> Text? {
+  tab.click("Change rhyme")
+  is_offered = tab.is_visible("My own")
+  if is_offered { tab.click("My own") }
+  draft = tab.value("Your rhyme")
+  tab.click("Cancel")
+  if is_offered { draft } else { none }
+}
+
+pub fn copy_link(tab: BrowserTab) -> Text {
+  tab.click("Copy link")
+  link = tab.copied() else panic("nothing was copied")
+  (_, some(query)) = link.cut('?') else panic("the link has no ring")
+  "/?{query}"
+}
+
 // A slow model of the ring, in which the hand creeps round half a seat at a time.
 pub data Model { is_in: List<Bool>, hand: Int = -1, stride: Int = 1, said: Int = 0 }
 

@@ -84,6 +84,8 @@ fn can_be_sung(piece: Str) -> Bool {
 
 pub data Classic { title: Text, source: Text }
 
+pub fn is_classic(source: Str) -> Bool { classics.any(classic => classic.source == source) }
+
 pub const classics: List<Classic> = [
   Classic {
     title: "Apples, peaches",

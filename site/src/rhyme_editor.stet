@@ -2,7 +2,8 @@
 import router
 import widgets/dialog
 import ./play
-import ./rhyme { Problem, Rhyme, classics }
+import ./rhyme { Problem, Rhyme, classics, is_classic }
+import ./saving
 
 type Reading = good(Rhyme) | bad(Problem)
 
@@ -17,8 +18,8 @@ fn tally(reading: Reading) -> Text {
   }
 }
 
-fn is_classic(source: Str) -> Bool { classics.any(classic => classic.source == source) }
-fn is_unsaved(source: Str) -> Bool { source != play.game.rhyme.source and not is_classic(source) }
+fn has_button(source: Str) -> Bool { is_classic(source) or saving.kept.rhyme == source }
+fn is_unsaved(source: Str) -> Bool { source != play.game.rhyme.source and not has_button(source) }
 
 pub view RhymeEditor(on.close) {
   var draft = play.game.rhyme.source
@@ -28,6 +29,13 @@ pub view RhymeEditor(on.close) {
 
   live reading = read(@draft)
 
+  // My own gives those words first, and once they're in the field, the rhyme that was kept.
+  live own_rhyme = match (@set_aside, saving.kept.rhyme) {
+    (some(typed), some(kept)) => some(if typed == @draft { kept } else { typed })
+    (typed, none) => typed
+    (none, kept) => kept
+  }
+
   task guard_typing {
     run while is_unsaved(@draft) or (@set_aside is some(own) and is_unsaved(own))
 
@@ -35,13 +43,14 @@ pub view RhymeEditor(on.close) {
   }
 
   fn swap_in(take source: Text) {
-    if not is_classic(@draft) { @set_aside = @draft }
+    if not has_button(@draft) and not @draft.is_blank() { @set_aside = @draft }
     @draft = source
   }
 
   fn accept() {
     :good(typed) = @reading else return
     play.set_rhyme(typed)
+    saving.keep_rhyme(typed.source)
     on.close()
   }
 
@@ -65,7 +74,7 @@ pub view RhymeEditor(on.close) {
             {classic.title}
           </button>
         }
-        if @set_aside is some(own) {
+        if @own_rhyme is some(own) {
           <button type="button" class="small" on.click={swap_in(own)}>"My own"</button>
         }
       </div>

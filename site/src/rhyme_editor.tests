@@ -1,4 +1,8 @@
-import test_tabs { BrowserTab, open_tab }
+import json
+import test_tabs { BrowserTab, open_blank_tab, open_tab }
+import ./choir { Choir }
+import ./game { Game, Setup }
+import ./helpers { SilentChoir, copy_link, forward, own_rhyme, use_classic, use_rhyme }
 
 with test_tabs
 
@@ -48,4 +52,87 @@ test "the last thing typed is in the field or a click away, and is guarded until
   if is_used { tab.click("Use this rhyme") }
   tab.reload()
   expect tab.browser_messages().size == if typed is none or is_used { 0 } else { 1 }
+}
+
+const fox = "Red fox, grey fox, out you go"
+
+test "my last rhyme outlasts the classics and a reload" {
+  tab = open_tab("/")
+  expect own_rhyme(tab) is none
+  use_rhyme(tab, "an ear-li-er one")
+  use_rhyme(tab, fox)
+  use_classic(tab, "Ip dip")
+  use_classic(tab, "Tinker, tailor")
+  tab.reload()
+  tab.click("Change rhyme")
+  tab.click("My own")
+  expect tab.value("Your rhyme") == fox and tab.is_visible("7 syllables")
+
+  // It's saved, so there's no need to ask before leaving.
+  tab.reload()
+  expect tab.browser_messages().is_empty()
+}
+
+test "My own gives what has been typed first, and then the rhyme that was kept" {
+  tab = open_tab("/")
+  use_rhyme(tab, fox)
+  if each(false, true) { use_classic(tab, "Ip dip") }
+  tab.click("Change rhyme")
+  tab.type("Your rhyme", "my draft")
+  for _ in 0..2 {
+    tab.click("One potato")
+    tab.click("My own")
+    expect tab.value("Your rhyme") == "my draft"
+    tab.click("My own")
+    expect tab.value("Your rhyme") == fox
+  }
+
+  tab.click("My own")
+  if each(false, true) { tab.click("Cancel") } else { tab.press("escape") }
+  expect own_rhyme(tab) == fox and tab.browser_messages().is_empty()
+}
+
+test "an emptied field doesn't come before the rhyme that was kept" {
+  tab = open_tab("/")
+  use_rhyme(tab, fox)
+  tab.click("Change rhyme")
+  tab.type("Your rhyme", "")
+  tab.click("Ip dip")
+  tab.click("My own")
+  expect tab.value("Your rhyme") == fox
+}
+
+test "the rhyme of a ring that was saved before is my own, unless it's a classic" {
+  source = each(fox, classics[3].source[..])
+  tab = open_blank_tab()
+  tab.store(:local, "setup", json.encode(Setup { ..Game.first().setup(), rhyme: source }))
+  tab.visit("/")
+  use_classic(tab, "Ip dip")
+  tab.reload()
+  expect own_rhyme(tab) == if source == fox { some(fox) } else { none }
+}
+
+test "the kept rhyme isn't in a link, and isn't offered or changed there" {
+  tab = open_tab("/")
+  use_rhyme(tab, fox)
+  use_classic(tab, "Ip dip")
+  link = copy_link(tab)
+  expect link.contains("dip") and not link.contains("fox")
+  tab.visit(link)
+  expect own_rhyme(tab) is none
+  use_rhyme(tab, "one two")
+  expect not tab.address().contains("fox")
+  tab.click("Back to my own ring")
+  expect own_rhyme(tab) == fox
+}
+
+test "the kept rhyme is the last that was used in any tab" with Choir = SilentChoir {} {
+  counting = open_tab("/")
+  use_rhyme(counting, "one two")
+  forward(counting, 1)
+  use_rhyme(open_tab("/"), fox)
+  is_used_again = each(false, true)
+  if is_used_again { use_rhyme(counting, "one two") }
+  use_classic(counting, "Ip dip")
+  expect own_rhyme(counting) == if is_used_again { "one two" } else { fox }
 }

@@ -7,9 +7,10 @@ import storage
 import widgets/toasts
 import ./autoplay
 import ./game { Game, Setup }
+import ./own_ring { Kept, OwnRing }
 import ./play
 
-live saved = storage.slot("setup", Game.first().setup())
+live saved = storage.slot("setup", OwnRing(Game.first().setup(), Kept {}), from_text: read_own)
 live setup = play.game.setup()
 var previous: Setup? = none
 
@@ -17,10 +18,18 @@ var previous: Setup? = none
 // replaces the player's own rhyme.
 var is_shared = linked_game() is not none
 
+pub live kept = if @is_shared { Kept {} } else { @saved.value.work() }
+
 pub fn opening_game() -> Game { linked_game() else own_game() }
 
-fn own_game() -> Game { game_of(@saved.value) }
+fn own_game() -> Game { game_of(@saved.value.setup()) }
 fn game_of(own: Setup) -> Game { Game.from(own) else Game.first() }
+
+// A ring that can't be played gives way to the first one, before any of it counts as her own work.
+fn read_own(text: Str) -> OwnRing? {
+  own = try json.try_decode<OwnRing>(text)
+  OwnRing(game_of(own.setup()).setup(), own.kept)
+}
 
 fn linked_game() -> Game? {
   Game.from(try json.try_decode<Setup>(try router.query("ring")))
@@ -58,10 +67,13 @@ task save {
 fn keep_as_own(before: Setup, after: Setup) {
   proved require not @is_shared
 
-  @saved.change(newest => {
-    playable = game_of(newest).setup()
-    newest = playable.with_changes(before, after)
-  })
+  @saved.change(newest => newest.set_setup(newest.setup().with_changes(before, after)))
+}
+
+pub fn keep_rhyme(used: Text) {
+  claim if old @is_shared { Storage.set never called }
+
+  if not @is_shared { @saved.change(newest => newest.keep_rhyme(used)) }
 }
 
 task report_damaged_link {
