@@ -8,6 +8,7 @@ import ./favorite { Favorite }
 import ./game { Game }
 import ./keys { Keys }
 import ./lyrics { Lyrics }
+import ./own_ring { OwnRing }
 import ./play
 import ./rhyme_editor
 import ./ring_editor { RingEditor }
@@ -64,8 +65,13 @@ claim never uses sound.sing except [play.tap, play.set_note, sound.sing_solo]
 claim never uses Choir.sing except [sound.sing]
 
 // The player's own ring is written only by these, and none of them writes for a ring from a link.
-claim never uses Storage.set except [saving.keep_as_own, saving.keep_rhyme]
+claim never uses Storage.set except [saving.keep_as_own, saving.keep_rhyme, saving.keep_note_of]
 claim never uses saving.keep_as_own except [saving.save]
+
+// What's kept is replaced only from the rhyme's dialog and the piano, and never by a tuning.
+claim never uses OwnRing.keep_rhyme except [rhyme_editor.RhymeEditor]
+claim never uses OwnRing.pick_note except [ring_editor.pick_note]
+claim never uses ring_editor.pick_note except [ring_editor.ChildEditor]
 
 view Page() {
   <main on.keydown={keys.hear(event)}>

@@ -284,8 +284,8 @@ pub fn Game.set_note(edit self, seat: Seat, note: Note) {
   @children[seat].note = note
 }
 
-pub fn Game.is_tuned_to(self, tuning: Tuning) -> Bool {
-  @children.map(child => child.note) == tuning.notes[..@children.size]
+pub fn are_tuned_to(children: [Child], tuning: Tuning) -> Bool {
+  children.map(child => child.note) == tuning.notes[..children.size]
 }
 
 pub fn Game.retune(edit self, tuning: Tuning) {
@@ -295,6 +295,25 @@ pub fn Game.retune(edit self, tuning: Tuning) {
   }
 
   for seat in 0..@children.size { @children[seat].note = tuning.notes[seat] }
+}
+
+// The notes are listed by their children's ids.
+pub fn Game.restore_notes(edit self, picked: Map<Int, Note>) {
+  claim @favorite == old @favorite
+  claim every seat, child in old @children {
+    @children[seat]
+      == if picked.get(child.id()) is some(note) { Child { ..child, note } } else { child }
+  }
+
+  claim (old self).can_restore(picked) == (@children != old @children)
+  claim not @can_restore(picked)
+
+  @children =
+    @children.map(child => Child { ..child, note: picked.get(child.id()) else child.note })
+}
+
+pub fn Game.can_restore(self, picked: Map<Int, Note>) -> Bool {
+  @children.any(child => picked.get(child.id()) is some(note) and note != child.note)
 }
 
 // Only the rhyme changes who is in the ring while a count is under way.

@@ -1,11 +1,13 @@
-// What the browser saves: the player's ring, and the work of hers that a classic has replaced. A
-// link has only a Setup, so it can't carry what's kept.
+// What the browser saves: the player's ring, and the work of hers that a classic or a tuning may
+// replace. A link has only a Setup, so it can't carry what's kept.
 import json { Json }
 import ./count { Seat }
-import ./game { Child, Setup }
+import ./game { Child, Setup, are_tuned_to }
+import ./notes { Note, Tuning }
 import ./rhyme { is_classic }
 
-pub data Kept is Json { rhyme: Text? = none }
+// The notes are listed by their children's ids.
+pub data Kept is Json { rhyme: Text? = none, notes: Map<Int, Note> = Map() }
 
 // `kept` is none in a ring that was saved before anything was kept.
 pub data OwnRing is Json {
@@ -27,13 +29,17 @@ pub fn OwnRing.work(self) -> Kept {
   claim if @kept is some(kept) {
     result == kept
   } else {
-    result.rhyme == if is_classic(@rhyme) { none } else { some(@rhyme) }
+    is_tuning = any tuning: Tuning { are_tuned_to(@children, tuning) }
+    result.rhyme == (if is_classic(@rhyme) { none } else { some(@rhyme) })
+      and if is_tuning { result.notes.is_empty() } else { result.notes == notes_of(@children) }
   }
 
-  @kept else Kept {}.with_rhyme(@rhyme)
+  if @kept is some(kept) { return kept }
+  is_tuning = Tuning.all.any(tuning => are_tuned_to(@children, tuning))
+  Kept { notes: if is_tuning { Map() } else { notes_of(@children) } }.with_rhyme(@rhyme)
 }
 
-// No edit of the ring loses what's kept, whether it's a classic or anything else.
+// No edit of the ring loses what's kept, whether it's a classic, a tuning or anything else.
 pub fn OwnRing.set_setup(edit self, setup: Setup) {
   claim @setup() == setup and @work() == old @work()
 
@@ -45,6 +51,34 @@ pub fn OwnRing.keep_rhyme(edit self, used: Str) {
   claim @work() == if is_classic(used) { old @work() } else { Kept { ..old @work(), rhyme: used } }
 
   @kept = @work().with_rhyme(used)
+}
+
+// Gives one child a note, and keeps the whole ring's. It does nothing if that child has left.
+pub fn OwnRing.pick_note(edit self, id: Int, note: Note) {
+  claim @rhyme == old @rhyme and @favorite == old @favorite and @work().rhyme == old @work().rhyme
+  claim @children.size == old @children.size
+  claim every seat, child in old @children {
+    @children[seat] == if child.id() == id { Child { ..child, note } } else { child }
+  }
+
+  claim if old @children.any(child => child.id() == id) {
+    @work().notes == notes_of(@children)
+  } else {
+    identical(self, old self)
+  }
+
+  if @children.all(child => child.id() != id) { return }
+  @children = @children.map(child => if child.id() == id { Child { ..child, note } } else { child })
+  @kept = Kept { ..@work(), notes: notes_of(@children) }
+}
+
+fn notes_of(children: [Child]) -> Map<Int, Note> {
+  claim every child in children { result.has(child.id()) }
+  claim every id, note in result {
+    any child in children { child.id() == id and child.note == note }
+  }
+
+  Map.of(children, child => (child.id(), child.note))
 }
 
 fn Kept.with_rhyme(self, used: Str) -> Kept {

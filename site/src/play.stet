@@ -110,6 +110,12 @@ pub fn retune(tuning: Tuning) {
   @game.retune(tuning)
 }
 
+pub fn restore_notes() {
+  claim identical(@game.count, old @game.count)
+
+  @game.restore_notes(saving.kept.notes)
+}
+
 pub fn add_child() {
   @game.add_child(new_serial())
   @selected = @game.children.size - 1

@@ -21,6 +21,7 @@ type Control =
   | rename
   | note
   | tuning
+  | my_notes
   | tempo
   | mute_and_unmute
   | hide_and_show
@@ -33,7 +34,8 @@ type Control =
 const syllables: List<Text> = ["one", "two", "three", "four"]
 const lullaby: List<Text> = ["D4", "A4", "F4", "C5", "E5", "D5", "G4", "F5", "A5", "E4", "G5", "C4"]
 
-data Member { name: Text, note: Text }
+// `kept` is the note that they had just after anyone's was last picked.
+data Member { name: Text, note: Text, kept: Text? = none }
 
 type Session {
   tab: BrowserTab,
@@ -60,7 +62,7 @@ fn Session.open() -> Session {
 }
 
 fn Session.use(edit self, control: Control, seat: Int) {
-  Member { name, note } = copy @members[seat]
+  Member { name, note, kept: _ } = copy @members[seat]
   @tab.press_in("{name}, {note}{if @ring.is_in[seat] { "" } else { ", out" }}", "enter")
   is_between_counts = @sung.is_empty() or @is_over()
   match control {
@@ -93,11 +95,16 @@ fn Session.use(edit self, control: Control, seat: Int) {
     :note => {
       @tab.click("F♯5")
       @members[seat].note = "F♯5"
+      @keep_notes()
       if @ring.is_in[seat] { @heard.push("F♯5") }
     }
     :tuning => {
       @tab.click("Lullaby")
       for place in 0..@members.size { @members[place].note = lullaby[place] }
+    }
+    :my_notes => if @has_other_notes() {
+      @tab.click("My notes")
+      for edit member in @members { member.note = member.kept else member.note }
     }
     :tempo => @tab.type("Tempo", "120")
     :mute_and_unmute => for _ in 0..2 { @tab.click("Sound") }
@@ -115,6 +122,7 @@ fn Session.use(edit self, control: Control, seat: Int) {
       newcomer = @give_name()
       @members.push(Member { name: newcomer, note: "B5" })
       @tab.click("B5")
+      @keep_notes()
       @heard.push("B5")
       @begin_count()
     }
@@ -142,6 +150,14 @@ fn Session.give_name(edit self) -> Text {
   @names_given += 1
   @tab.type("Name", "N{@names_given}")
   "N{@names_given}"
+}
+
+fn Session.keep_notes(edit self) {
+  for edit member in @members { member.kept = member.note }
+}
+
+fn Session.has_other_notes(self) -> Bool {
+  @members.any(member => member.kept is not none and member.kept != member.note)
 }
 
 fn Session.press(edit self, key: Str, tap: Tap) {
@@ -191,6 +207,7 @@ fn Session.compare(self) {
   seats = List.filled_by(@members.size, seat => Int(seat))
   expect @tab.texts(css(".child .name")) == @names(seats)
   expect @tab.texts(css(".out .name")) == @names(seats.filter(seat => not @ring.is_in[seat]))
+  expect @tab.is_visible("My notes") == @has_other_notes()
 
   // What's heard.
   outs = @sung.chunks(@length).filter_map(verse => verse.get(@length - 1))
@@ -231,6 +248,14 @@ test "each control does only its own job, at each stage of a count" {
   for _ in 0..each(0, 3, 4, 9) { session.press("f", :forward) }
   session.use(control, 2)
   session.use(control, 0)
+}
+
+test "My notes changes only the notes, at each stage of a count" {
+  var session = Session.open()
+  session.use(:note, 2)
+  session.use(:tuning, 0)
+  for _ in 0..each(0, 3, 4, 9) { session.press("f", :forward) }
+  session.use(:my_notes, 0)
 }
 
 // A step is slow, so this plays a few long sessions, with enough taps to finish some counts.

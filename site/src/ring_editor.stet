@@ -1,9 +1,15 @@
 // Changes the selected child's name and note, and who is in the ring.
 import icons { Icon }
-import ./game { Child, longest_name }
-import ./notes { Tuning }
+import ./game { Child, are_tuned_to, longest_name }
+import ./notes { Note, Tuning }
 import ./piano { Piano }
 import ./play
+import ./saving
+
+fn pick_note(note: Note) {
+  play.set_note(note)
+  saving.keep_note_of(play.game.children[play.selected])
+}
 
 pub view RingEditor() {
   <section class="card" id="ring-editor" tabindex="-1">
@@ -14,10 +20,13 @@ pub view RingEditor() {
     <ChildEditor child={play.game.children[play.selected]}/>
     <div class="tunings" role="group" aria-label="Tune the whole ring">
       <span class="muted">"Tune them all"</span>
+      if play.game.can_restore(saving.kept.notes) {
+        <button class="small" on.click={play.restore_notes()}>"My notes"</button>
+      }
       for tuning in Tuning.all {
         <button
           class="small ghost"
-          aria-pressed={play.game.is_tuned_to(tuning)}
+          aria-pressed={are_tuned_to(play.game.children, tuning)}
           on.click={play.retune(tuning)}
         >
           {tuning.label}
@@ -56,7 +65,7 @@ view ChildEditor(child: Child) {
     <CountFromButton/>
     <RemoveButton/>
   </div>
-  <Piano chosen={child.note} on.pick={play.set_note(value)}/>
+  <Piano chosen={child.note} on.pick={pick_note(value)}/>
 }
 
 view AddButton() {

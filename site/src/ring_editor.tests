@@ -1,6 +1,8 @@
-import test_tabs { BrowserTab, css, open_tab }
+import json
+import test_tabs { BrowserTab, css, open_blank_tab, open_tab }
 import ./choir { Choir }
-import ./helpers { SilentChoir, chord, forward, melody, use_rhyme }
+import ./game { Game }
+import ./helpers { SilentChoir, chord, copy_link, forward, melody, use_rhyme }
 
 with test_tabs, Choir = SilentChoir {}
 
@@ -63,4 +65,116 @@ test "children join and leave between counts" {
   expect tab.texts(css(".news")) == ["Ada is left singing!"]
   tab.click("Add a child")
   expect names(tab) == "Ada Bo Cleo" and tab.count(css(".child.out")) == 0 and chord() == ""
+}
+
+fn open_with_cleo_on_b5() -> BrowserTab {
+  tab = open_tab("/")
+  tab.click("Cleo, G4")
+  tab.click("B5")
+  tab
+}
+
+test "my notes outlast the tunings and a reload, and are offered only if they'd change one" {
+  tab = open_with_cleo_on_b5()
+  expect not tab.is_visible("My notes")
+  tab.click("Lullaby")
+  tab.click("Moonlit")
+  tab.reload()
+  tab.click("My notes")
+  expect shirts(tab) == "C4 E4 B5 A4 C5 E5 D5" and not tab.is_visible("My notes")
+  expect shirts(open_tab("/")) == shirts(tab)
+}
+
+test "each of my notes goes back to its own child, and the count goes on" {
+  tab = open_with_cleo_on_b5()
+  tab.click("Lullaby")
+  tab.click("Bo, A4")
+  tab.click("Remove")
+  tab.click("Add a child")
+  tab.type("Name", "Zoe")
+  expect tab.is_visible("Zoe, C4")
+  for _ in 0..3 { tab.click("Forward") }
+  tab.click("My notes")
+  expect names(tab) == "Ada Cleo Dev Esme Finn Gia Zoe" and shirts(tab) == "C4 B5 A4 C5 E5 D5 C4"
+  expect tab.texts(css(".progress")) == ["Verse 1 of 6 · 3 of 14 sung"]
+  expect tab.texts(css(".forward .landing")) == ["to Esme"]
+}
+
+test "any pick on the piano makes the notes mine, even if they're a tuning's" {
+  tab = open_with_cleo_on_b5()
+  tab.click("Lullaby")
+  tab.click("F4")
+  tab.click("Moonlit")
+  tab.click("My notes")
+  expect shirts(tab) == "D4 A4 F4 C5 E5 D5 G4"
+}
+
+test "notes that nobody picked aren't mine, though they're no longer a tuning" {
+  tab = open_tab("/")
+  tab.click("Remove")
+  tab.reload()
+  tab.click("Lullaby")
+  expect not tab.is_visible("My notes")
+}
+
+test "the notes of a ring that was saved before are mine, unless they're a tuning" {
+  var before = Game.first()
+  before.retune(:moonlit)
+  is_tuning = each(false, true)
+  if not is_tuning { before.remove_child(1) }
+  tab = open_blank_tab()
+  tab.store(:local, "setup", json.encode(before.setup()))
+  tab.visit("/")
+  tab.click("Lullaby")
+  tab.reload()
+  expect tab.is_visible("My notes") == not is_tuning
+  if is_tuning { return }
+  tab.click("My notes")
+  expect shirts(tab) == "E4 B4 C5 E5 F4 F5"
+}
+
+test "a saved ring that can't be played has no notes to give the first one" {
+  tab = open_blank_tab()
+  tab.store(:local, "setup", `{"rhyme":"la","children":[{"name":"Pip","note":61,"look":0}]}`)
+  tab.visit("/")
+  expect tab.is_visible("Ada, C4") and not tab.is_visible("My notes")
+}
+
+test "my notes aren't in a link, and aren't offered or changed there" {
+  tab = open_with_cleo_on_b5()
+  tab.click("Lullaby")
+  unpicked = open_tab("/", browser: "another")
+  unpicked.click("Lullaby")
+  link = copy_link(tab)
+  expect link == copy_link(unpicked)
+  tab.visit(link)
+  expect not tab.is_visible("My notes")
+  tab.click("C6")
+  tab.click("Moonlit")
+  expect not tab.is_visible("My notes")
+  tab.click("Back to my own ring")
+  tab.click("My notes")
+  expect shirts(tab) == "C4 E4 B5 A4 C5 E5 D5"
+}
+
+test "notes that were picked in two tabs are both kept" {
+  counting = open_tab("/")
+  forward(counting, 1)
+  other = open_with_cleo_on_b5()
+  counting.click("C6")
+  other.click("Lullaby")
+  other.click("My notes")
+  expect shirts(other) == "C6 E4 B5 A4 C5 E5 D5"
+}
+
+test "a pick for a child who has left doesn't replace my notes" {
+  counting = open_tab("/")
+  forward(counting, 1)
+  other = open_with_cleo_on_b5()
+  other.click("Ada, C4")
+  other.click("Remove")
+  other.click("Lullaby")
+  counting.click("C6")
+  other.click("My notes")
+  expect shirts(other) == "E4 B5 A4 C5 E5 D5"
 }

@@ -6,7 +6,7 @@ import router
 import storage
 import widgets/toasts
 import ./autoplay
-import ./game { Game, Setup }
+import ./game { Child, Game, Setup }
 import ./own_ring { Kept, OwnRing }
 import ./play
 
@@ -74,6 +74,15 @@ pub fn keep_rhyme(used: Text) {
   claim if old @is_shared { Storage.set never called }
 
   if not @is_shared { @saved.change(newest => newest.keep_rhyme(used)) }
+}
+
+// A tuning changes notes too, so the save task can't tell that one was picked.
+pub fn keep_note_of(child: Child) {
+  claim if old @is_shared { Storage.set never called }
+
+  if not @is_shared {
+    @saved.change(newest => newest.pick_note(child.id(), child.note))
+  }
 }
 
 task report_damaged_link {
