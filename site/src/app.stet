@@ -1,5 +1,6 @@
 import icons { Icon }
 import router
+import widgets/dialog
 import widgets/toasts
 import ./autoplay { Transport }
 import ./choir { Choir }
@@ -64,11 +65,13 @@ claim never uses play.start_from except [favorite.MoveHandButton, ring_editor.Co
 claim never uses sound.sing except [play.tap, play.set_note, sound.sing_solo]
 claim never uses Choir.sing except [sound.sing]
 
-// The player's own ring is written only by these, and none of them writes for a ring from a link.
-claim never uses Storage.set except [saving.keep_as_own, saving.keep_rhyme, saving.keep_note_of]
-claim never uses saving.keep_as_own except [saving.save]
+// The player's own ring is written in two places. A ring from a link never reaches the first, and
+// reaches the second only once she has said yes.
+claim never uses Storage.set except [saving.keep_as_own, saving.adopt]
+claim never uses saving.keep_as_own except [saving.save, saving.keep_rhyme, saving.keep_note_of]
+claim before saving.adopt() { dialog.confirm returned true }
 
-// What's kept is replaced only from the rhyme's dialog and the piano, and never by a tuning.
+// Otherwise, only the rhyme's dialog and the piano replace what's kept.
 claim never uses OwnRing.keep_rhyme except [rhyme_editor.RhymeEditor]
 claim never uses OwnRing.pick_note except [ring_editor.pick_note]
 claim never uses ring_editor.pick_note except [ring_editor.ChildEditor]
@@ -109,6 +112,7 @@ view Page() {
       <RingEditor/>
     </div>
     <Song/>
+    <dialog.ConfirmDialog/>
     <toasts.ToastList/>
   </main>
 }

@@ -32,8 +32,8 @@ fn are_distinct(children: [Child]) -> Bool {
   true
 }
 
-fn numbered(children: [Child], first_serial: Int) -> List<Child> {
-  List.filled_by(children.size, seat => Child { ..children[seat], serial: first_serial + seat })
+fn numbered(children: [Child]) -> List<Child> {
+  List.filled_by(children.size, seat => Child { ..children[seat], serial: Int(seat) })
 }
 
 // A name is kept as it was typed, so it may be blank or too long to draw.
@@ -183,7 +183,7 @@ pub fn Game.from(setup: Setup) -> Game? {
 
   rhyme = Rhyme(setup.rhyme) catch _ { return none }
   size = try RingSize.of(setup.children.size)
-  children = if are_distinct(setup.children) { setup.children } else { numbered(setup.children, 0) }
+  children = if are_distinct(setup.children) { setup.children } else { numbered(setup.children) }
   var game = Game { count: Count(size, rhyme.length()), rhyme, children }
   game.set_favorite(setup.favorite)
   game
@@ -285,7 +285,8 @@ pub fn Game.set_note(edit self, seat: Seat, note: Note) {
 }
 
 pub fn are_tuned_to(children: [Child], tuning: Tuning) -> Bool {
-  children.map(child => child.note) == tuning.notes[..children.size]
+  children.size <= most_children
+    and children.map(child => child.note) == tuning.notes[..children.size]
 }
 
 pub fn Game.retune(edit self, tuning: Tuning) {
@@ -314,6 +315,23 @@ pub fn Game.restore_notes(edit self, picked: Map<Int, Note>) {
 
 pub fn Game.can_restore(self, picked: Map<Int, Note>) -> Bool {
   @children.any(child => picked.get(child.id()) is some(note) and note != child.note)
+}
+
+// Every browser's first ring has the same ids. So a child from a link is one of `known` only if
+// their name is the same too, and otherwise gets a new serial.
+pub fn Game.tell_apart_from(edit self, known: [Child], first_serial: Int) {
+  require @children.all(child => not (first_serial <= child.id() < first_serial + most_children))
+  claim @favorite == old @favorite
+  claim every seat, child in old @children {
+    is_known = any other in known { other.id() == child.id() and other.name == child.name }
+    @children[seat] == if is_known { child } else { Child { ..child, serial: first_serial + seat } }
+  }
+
+  @children = List.filled_by(@children.size, seat => {
+    child = @children[seat]
+    is_known = known.any(other => other.id() == child.id() and other.name == child.name)
+    if is_known { child } else { Child { ..child, serial: first_serial + seat } }
+  })
 }
 
 // Only the rhyme changes who is in the ring while a count is under way.

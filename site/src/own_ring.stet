@@ -22,7 +22,7 @@ pub fn OwnRing.new(setup: Setup, take kept: Kept?) -> OwnRing {
 }
 
 pub fn OwnRing.setup(self) -> Setup {
-  Setup { rhyme: @rhyme, children: @children, favorite: @favorite }
+  Setup { rhyme: @rhyme, children: copy @children, favorite: @favorite }
 }
 
 pub fn OwnRing.work(self) -> Kept {
@@ -34,9 +34,7 @@ pub fn OwnRing.work(self) -> Kept {
       and if is_tuning { result.notes.is_empty() } else { result.notes == notes_of(@children) }
   }
 
-  if @kept is some(kept) { return kept }
-  is_tuning = Tuning.all.any(tuning => are_tuned_to(@children, tuning))
-  Kept { notes: if is_tuning { Map() } else { notes_of(@children) } }.with_rhyme(@rhyme)
+  @kept else Kept {}.with_ring(@setup())
 }
 
 // No edit of the ring loses what's kept, whether it's a classic, a tuning or anything else.
@@ -70,6 +68,25 @@ pub fn OwnRing.pick_note(edit self, id: Int, note: Note) {
   if @children.all(child => child.id() != id) { return }
   @children = @children.map(child => if child.id() == id { Child { ..child, note } } else { child })
   @kept = Kept { ..@work(), notes: notes_of(@children) }
+}
+
+// Takes a ring from a link in place of this one.
+pub fn OwnRing.adopt(edit self, setup: Setup) {
+  spec is_tuning = any tuning: Tuning { are_tuned_to(setup.children, tuning) }
+  claim @setup() == setup
+  claim @work().notes == if is_tuning { old @work().notes } else { notes_of(setup.children) }
+  claim @work().rhyme == if is_classic(setup.rhyme) { old @work().rhyme } else { some(setup.rhyme) }
+
+  self = OwnRing(setup, @work().with_ring(setup))
+}
+
+// Nothing says how this ring came to be, so whatever isn't a classic or a tuning counts as her own.
+fn Kept.with_ring(self, ring: Setup) -> Kept {
+  is_tuning = Tuning.all.any(tuning => are_tuned_to(ring.children, tuning))
+  Kept {
+    ..@with_rhyme(ring.rhyme),
+    notes: if is_tuning { @notes } else { notes_of(ring.children) },
+  }
 }
 
 fn notes_of(children: [Child]) -> Map<Int, Note> {

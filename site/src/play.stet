@@ -3,7 +3,7 @@
 // those too, by saying which may reach each of the methods that change the count.
 import ./choir { Choir }
 import ./count { Seat, Tap, most_children }
-import ./game { Game }
+import ./game { Child, Game }
 import ./layout
 import ./notes { Note, Tuning }
 import ./rhyme { Rhyme }
@@ -126,6 +126,12 @@ pub fn remove_child() {
   @game.remove_child(@selected)
   @selected = min(@selected, @game.children.size - 1)
   rest_hand()
+}
+
+pub fn tell_apart_from(known: [Child]) {
+  claim identical(@game.count, old @game.count)
+
+  @game.tell_apart_from(known, new_serial())
 }
 
 // It's random so that two tabs don't give out the same one, and it can't be taken for a look.

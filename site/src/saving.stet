@@ -4,6 +4,7 @@ import icons { Icon }
 import json
 import router
 import storage
+import widgets/dialog
 import widgets/toasts
 import ./autoplay
 import ./game { Child, Game, Setup }
@@ -14,8 +15,8 @@ live saved = storage.slot("setup", OwnRing(Game.first().setup(), Kept {}), from_
 live setup = play.game.setup()
 var previous: Setup? = none
 
-// Changes to a ring that came in a link go back into the address, so that a friend's link never
-// replaces the player's own rhyme.
+// Changes to a ring that came in a link go back into the address, so that a friend's link doesn't
+// replace the player's own rhyme unless she says so.
 var is_shared = linked_game() is not none
 
 pub live kept = if @is_shared { Kept {} } else { @saved.value.work() }
@@ -58,30 +59,32 @@ task save {
   if @is_shared {
     router.replace("?ring={json.encode(@setup)}")
   } else if before != @setup {
-    keep_as_own(before, @setup)
+    keep_edits(before, @setup)
   }
 
   follow_other_tab()
 }
 
-fn keep_as_own(before: Setup, after: Setup) {
+fn keep_as_own(change: pure fn(edit OwnRing)) {
   proved require not @is_shared
 
-  @saved.change(newest => newest.set_setup(newest.setup().with_changes(before, after)))
+  @saved.change(change)
+}
+
+fn keep_edits(before: Setup, after: Setup) {
+  proved require not @is_shared
+
+  keep_as_own(newest => newest.set_setup(newest.setup().with_changes(before, after)))
 }
 
 pub fn keep_rhyme(used: Text) {
-  claim if old @is_shared { Storage.set never called }
-
-  if not @is_shared { @saved.change(newest => newest.keep_rhyme(used)) }
+  if not @is_shared { keep_as_own(newest => newest.keep_rhyme(used)) }
 }
 
 // A tuning changes notes too, so the save task can't tell that one was picked.
 pub fn keep_note_of(child: Child) {
-  claim if old @is_shared { Storage.set never called }
-
   if not @is_shared {
-    @saved.change(newest => newest.pick_note(child.id(), child.note))
+    keep_as_own(newest => newest.pick_note(child.id(), child.note))
   }
 }
 
@@ -101,6 +104,32 @@ task follow_address {
   switch_to(opening_game())
 }
 
+action ask_to_adopt() {
+  skip if running
+
+  is_agreed = await dialog.confirm(
+    "Make this ring your own?",
+    detail: "Your own ring will be replaced by this rhyme, these children and this favorite.",
+    accept: "Yes, replace it",
+    decline: "No",
+    is_destructive: true,
+  )
+  if is_agreed { adopt() }
+}
+
+fn adopt() {
+  play.tell_apart_from(@saved.value.children)
+  adopted = @setup
+  @previous = adopted
+  @saved.change(newest => newest.adopt(adopted))
+
+  // If it couldn't be saved, the address has the only copy.
+  if @saved.has_failed { return }
+  @is_shared = false
+  router.replace("?")
+  toasts.show("This is now your own ring.", kind: :success)
+}
+
 action copy_link() {
   skip if running
 
@@ -117,6 +146,9 @@ pub view Sharing() {
   if @is_shared {
     <button class="ghost" on.click={router.push("?")}>
       <Icon name={icons.house}/>"Back to my own ring"
+    </button>
+    <button class="ghost" on.click={ask_to_adopt()}>
+      <Icon name={icons.save}/>"Make this my own"
     </button>
   }
   <button class="ghost" aria-label="Copy link" on.click={copy_link()}>

@@ -1,8 +1,8 @@
 import json
-import test_tabs { BrowserTab, css, open_blank_tab, open_tab }
+import test_tabs { BrowserTab, css, open_blank_tab, open_tab, wait }
 import ./choir { Choir }
 import ./game { Game, Setup }
-import ./helpers { SilentChoir, forward, use_rhyme }
+import ./helpers { SilentChoir, copy_link, forward, own_rhyme, use_classic, use_rhyme }
 
 with test_tabs
 
@@ -360,4 +360,110 @@ test "a ring or a link from before children had serials opens as it was"
   if not is_link { tab.store(:local, "setup", ring) }
   tab.visit(if is_link { "/?ring={ring}" } else { "/" })
   expect ring_of(tab) == ("one two", ["Pip sings C♯4", "Quin sings B5"], ["Quin"])
+}
+
+// These three have the looks of Ada, Bo and Cleo.
+const pips_ring = `/?ring={"rhyme":"one two","children":[{"name":"Pip","note":61,"look":0},`
+  + `{"name":"Quin","note":63,"look":1},{"name":"Rae","note":66,"look":2}],"favorite":2}`
+
+fn make_my_own(tab: BrowserTab) {
+  tab.click("Make this my own")
+  tab.click("Yes, replace it")
+}
+
+fn expect_three_taps_of_pips_ring(tab: BrowserTab) {
+  expect tab.texts(css(".out .name")) == ["Quin"]
+  expect tab.texts(css(".progress")) == ["Verse 2 of 2 · 1 of 2 sung"]
+  expect tab.texts(css(".next .name")) == ["Pip"]
+}
+
+test "on yes, a ring from a link becomes my own and its count goes on" with Choir = SilentChoir {} {
+  tab = open_tab(pips_ring)
+  forward(tab, 3)
+  make_my_own(tab)
+  expect_three_taps_of_pips_ring(tab)
+  expect tab.address() == "/" and not tab.is_visible("Make this my own")
+  expect ring_of(open_tab("/"))
+    == ("one two", ["Pip sings C♯4", "Quin sings D♯4", "Rae sings F♯4"], ["Rae"])
+}
+
+test "on no, nothing changes" with Choir = SilentChoir {} {
+  tab = open_tab(pips_ring)
+  forward(tab, 3)
+  address = tab.address()
+  tab.click("Make this my own")
+  expect tab.has_text(css("dialog"), "Your own ring will be replaced")
+  tab.press("f")
+  if each(false, true) { tab.click("No") } else { tab.press("escape") }
+  expect_three_taps_of_pips_ring(tab)
+  expect tab.address() == address and tab.stored(:local, "setup") is none
+  expect open_tab("/").count(css(".child")) == 7
+}
+
+test "an edit to a ring from a link is saved only on yes, and so is each one after that"
+    with Choir = SilentChoir {} {
+  set_time_limit(2m)
+  change = Edit.all[each(0..Edit.all.size)]
+  tab = open_friends_ring()
+  stored = tab.stored(:local, "setup")
+  make_edit(tab, change, "Bo", "B4")
+  expect tab.stored(:local, "setup") == stored
+  edited = ring_of(tab)
+  watcher = open_tab("/")
+  make_my_own(tab)
+  expect ring_of(tab) == edited and ring_of(watcher) == edited
+  make_edit(tab, change, "Dev", "B5")
+  expect ring_of(tab) != edited and ring_of(watcher) == ring_of(tab)
+}
+
+test "no edit for a child of the ring that was replaced lands on the new one"
+    with Choir = SilentChoir {} {
+  counting = open_small_ring()
+  forward(counting, 3)
+  tab = open_tab(pips_ring)
+  before = ring_of(tab)
+  make_my_own(tab)
+  make_edit(counting, each(Edit.name, Edit.note, Edit.favorite, Edit.remove_child), "Bo", "B5")
+  expect ring_of(tab) == before
+}
+
+test "the rhyme and the notes of a ring that I've made my own are kept"
+    with Choir = SilentChoir {} {
+  use_rhyme(open_tab("/"), "my old one")
+  tab = open_tab(pips_ring)
+  make_my_own(tab)
+  use_classic(tab, "Ip dip")
+  tab.click("Lullaby")
+  tab.click("My notes")
+  expect own_rhyme(tab) == "one two" and tab.texts(css(".child .note")) == ["C♯4", "D♯4", "F♯4"]
+}
+
+test "a link's classic and tuning don't lose my rhyme, or the notes of children who stay"
+    with Choir = SilentChoir {} {
+  tab = open_small_ring()
+  tab.click("B5")
+  is_mine = each(false, true)
+  tab.visit(if is_mine { copy_link(tab) } else { pips_ring })
+  use_classic(tab, "Ip dip")
+  tab.click("Lullaby")
+  make_my_own(tab)
+  expect own_rhyme(tab) == "la" and tab.is_visible("My notes") == is_mine
+}
+
+test "a ring that can't be saved stays in the address" with Choir = SilentChoir {} {
+  tab = open_tab(pips_ring)
+  tab.set_storage_full(true)
+  make_my_own(tab)
+  expect tab.address().contains("Quin")
+  tab.set_storage_full(false)
+  make_my_own(tab)
+  expect tab.address() == "/" and ring_of(open_tab("/")) == ring_of(tab)
+}
+
+test "Sing it for me goes on through Make this my own" with Choir = SilentChoir {} {
+  tab = open_tab(pips_ring)
+  tab.click("Sing it for me")
+  make_my_own(tab)
+  wait(2s)
+  expect tab.texts(css(".news")) == ["Rae is left singing!"]
 }
