@@ -20,9 +20,6 @@ pub view RingEditor() {
     <ChildEditor child={play.game.children[play.selected]}/>
     <div class="tunings" role="group" aria-label="Tune the whole ring">
       <span class="muted">"Tune them all"</span>
-      if play.game.can_restore(saving.kept.notes) {
-        <button class="small" on.click={play.restore_notes()}>"My notes"</button>
-      }
       for tuning in Tuning.all {
         <button
           class="small ghost"
@@ -30,6 +27,11 @@ pub view RingEditor() {
           on.click={play.retune(tuning)}
         >
           {tuning.label}
+        </button>
+      }
+      if play.game.can_restore(saving.kept.notes) {
+        <button class="small ghost mine" on.click={play.restore_notes()}>
+          <Icon name={icons.undo_2}/>"My notes"
         </button>
       }
     </div>

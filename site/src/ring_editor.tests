@@ -178,3 +178,12 @@ test "a pick for a child who has left doesn't replace my notes" {
   other.click("My notes")
   expect shirts(other) == "E4 B5 A4 C5 E5 D5"
 }
+
+test "the tunings stay where they are when My notes appears" {
+  set_time_limit(2m)
+  tab = open_with_cleo_on_b5()
+  tab.resize(each(340, 560, 1366), 2400)
+  before = tab.bounding_box("Moonlit")
+  tab.click("Moonlit")
+  expect tab.is_visible("My notes") and tab.bounding_box("Moonlit") == before
+}
