@@ -68,7 +68,14 @@ claim never uses Choir.sing except [sound.sing]
 // The player's own ring is written in two places. A ring from a link never reaches the first, and
 // reaches the second only once she has said yes.
 claim never uses Storage.set except [saving.keep_as_own, saving.adopt]
-claim never uses saving.keep_as_own except [saving.save, saving.keep_rhyme, saving.keep_note_of]
+
+claim never uses saving.keep_as_own except [
+  saving.save,
+  saving.keep_rhyme,
+  saving.keep_note_of,
+  saving.restore_notes,
+]
+
 claim before saving.adopt() { dialog.confirm returned true }
 
 // Otherwise, only the rhyme's dialog and the piano replace what's kept.

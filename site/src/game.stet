@@ -309,8 +309,11 @@ pub fn Game.restore_notes(edit self, picked: Map<Int, Note>) {
   claim (old self).can_restore(picked) == (@children != old @children)
   claim not @can_restore(picked)
 
-  @children =
-    @children.map(child => Child { ..child, note: picked.get(child.id()) else child.note })
+  @children = with_notes(@children, picked)
+}
+
+pub fn with_notes(children: [Child], picked: Map<Int, Note>) -> List<Child> {
+  children.map(child => Child { ..child, note: picked.get(child.id()) else child.note })
 }
 
 pub fn Game.can_restore(self, picked: Map<Int, Note>) -> Bool {

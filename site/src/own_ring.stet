@@ -2,7 +2,7 @@
 // replace. A link has only a Setup, so it can't carry what's kept.
 import json { Json }
 import ./count { Seat }
-import ./game { Child, Setup, are_tuned_to }
+import ./game { Child, Setup, are_tuned_to, with_notes }
 import ./notes { Note, Tuning }
 import ./rhyme { is_classic }
 
@@ -68,6 +68,12 @@ pub fn OwnRing.pick_note(edit self, id: Int, note: Note) {
   if @children.all(child => child.id() != id) { return }
   @children = @children.map(child => if child.id() == id { Child { ..child, note } } else { child })
   @kept = Kept { ..@work(), notes: notes_of(@children) }
+}
+
+pub fn OwnRing.restore_notes(edit self) {
+  claim @work() == old @work()
+
+  @set_setup(Setup { ..@setup(), children: with_notes(@children, @work().notes) })
 }
 
 // Takes a ring from a link in place of this one.

@@ -110,10 +110,10 @@ pub fn retune(tuning: Tuning) {
   @game.retune(tuning)
 }
 
-pub fn restore_notes() {
+pub fn restore_notes(picked: Map<Int, Note>) {
   claim identical(@game.count, old @game.count)
 
-  @game.restore_notes(saving.kept.notes)
+  @game.restore_notes(picked)
 }
 
 pub fn add_child() {

@@ -11,6 +11,11 @@ fn pick_note(note: Note) {
   saving.keep_note_of(play.game.children[play.selected])
 }
 
+fn restore_notes() {
+  play.restore_notes(saving.kept.notes)
+  saving.restore_notes()
+}
+
 pub view RingEditor() {
   <section class="card" id="ring-editor" tabindex="-1">
     <header>
@@ -30,7 +35,7 @@ pub view RingEditor() {
         </button>
       }
       if play.game.can_restore(saving.kept.notes) {
-        <button class="small ghost mine" on.click={play.restore_notes()}>
+        <button class="small ghost mine" on.click={restore_notes()}>
           <Icon name={icons.undo_2}/>"My notes"
         </button>
       }

@@ -187,3 +187,12 @@ test "the tunings stay where they are when My notes appears" {
   tab.click("Moonlit")
   expect tab.is_visible("My notes") and tab.bounding_box("Moonlit") == before
 }
+
+test "My notes undoes a tuning that its own tab hasn't taken up" {
+  counting = open_tab("/")
+  forward(counting, 1)
+  other = open_with_cleo_on_b5()
+  other.click("Lullaby")
+  counting.click("My notes")
+  expect shirts(counting) == "C4 E4 B5 A4 C5 E5 D5" and shirts(other) == shirts(counting)
+}

@@ -88,6 +88,11 @@ pub fn keep_note_of(child: Child) {
   }
 }
 
+// The save task would leave out a note that only another tab's tuning had changed.
+pub fn restore_notes() {
+  if not @is_shared { keep_as_own(newest => newest.restore_notes()) }
+}
+
 task report_damaged_link {
   if router.query("ring") is none or @is_shared { return }
   router.replace("?")
