@@ -12,6 +12,13 @@ It's written in Stet, whose pages are experimental. It has been tried only in Ch
     stet prove          # proves its claims
     stet release        # writes the site to site/dist
 
+## Questions for the owner
+
+- **Should Make this my own also drop what's kept?** If the link has a classic, **My own** still
+  gives your earlier rhyme, since no classic may lose it. If it has a tuning, **My notes** still has
+  the notes of any child who was in your ring too. A link's child counts as yours if they have the
+  same id and name, so a friend's Ada from the first ring does, unless one of you renamed her.
+
 ## How to play
 
 | Key | What it does |
@@ -22,8 +29,7 @@ It's written in Stet, whose pages are experimental. It has been tried only in Ch
 
 - A key that types a letter that isn't Latin taps as the key in its place on a US keyboard does.
   Where it types a Latin one, as on Dvorak, the letter decides. Typing in a field taps nothing.
-- **Change rhyme** takes your own, of up to 120 syllables, marked as in `po-ta-to`. If you look
-  at a classic there, **My own** brings back what you last typed.
+- **Change rhyme** takes your own, of up to 120 syllables, marked as in `po-ta-to`.
 - Pick a child in the picture to give them a name and a note, or to count from them. A ring has
   from 2 to 12 children.
 - Pick a favorite, and a flag shows where to start. **Move the hand** goes there, and a crown marks
@@ -80,10 +86,18 @@ These hold for every ring, every length of rhyme and any mix of taps:
 - Changing a name, a note or the favorite leaves the count as it was, and no child can be added or
   removed while it's under way.
 - Merging a tab's edit into what's saved changes only the rhyme, names and notes that were edited,
-  and drops no child but one that was removed. Merging newcomers and the favorite is only tested,
-  and so is that the page saves by this merge.
+  and drops no child but one that was removed. A crown for a child who has left doesn't move the
+  favorite. Merging newcomers and other crowns is only tested, and so is that the page saves by
+  this merge.
+- The merge and **My notes** know a child by an id, which no two children in a game share. That a
+  newcomer doesn't get the id of a child who has left is only tested, and rests on a random number.
+- Saving an edit of the ring leaves what's kept alone. Using a rhyme keeps it unless it's a classic,
+  and picking a note keeps the whole ring's, unless that child has left. Telling a classic or a
+  tuning from your own work is only tested, and so is that the controls make these calls.
+- Putting notes back gives each to its own child, changes nobody else, and leaves the count as it
+  was.
 
-Here a child is a seat and a rhyme is a number of syllables. The proofs stop at the answers that the
+In a count, a child is a seat and a rhyme is a number of syllables. The proofs stop at the answers that the
 page is given, and say nothing of what it draws from them.
 
 ### Proved of the page
@@ -97,8 +111,8 @@ page is given, and say nothing of what it draws from them.
   to the synth, once, unless the sound is off or the tab is hidden.
 - Apart from the chord, only a tap, trying a note and the closing solo ask anyone to sing, and none
   of them asks a child who is out.
-- Your own ring isn't written while you're playing one that came in a link. Noticing that it came in
-  a link is only tested.
+- Nothing is saved while you're playing a ring that came in a link, except by **Make this my own**
+  after a yes. Noticing that it came in a link is only tested.
 
 The first two cover handlers that are added later, by listing who may call what. They let off the
 whole of the rhyme's dialog, so which of its buttons makes the call is only tested. Nor would they
@@ -116,7 +130,9 @@ All five rely on Stet's experimental model of a page.
   child sings alone, and that nothing clips. Those are rendered offline. It also listens in real
   time to the first key press, under the browser's rule about when sound may start. Nothing tries a
   real speaker, or checks how the vowels and consonants sound.
-- Splitting a rhyme into syllables, the picture, the page's sentences, the tempo, saving and links.
+- **Other keyboards.** site/test/keyboards.py sends Chromium the key presses of eleven layouts.
+- Splitting a rhyme into syllables, the picture, the page's sentences, the tempo, what **My own**
+  offers, saving and links.
 
 ### Checked at run time
 
@@ -135,8 +151,12 @@ claims are about the calls that return.
   hand there isn't a tap, and uses no syllable.
 - The chord is silent while the tab is hidden. At the end it fades, and the last child sings alone.
 - A new rhyme or a change of who is in the ring starts a new count, as **Start over** does.
-- Changes to a ring that came in a link stay in the address, and don't replace your own. After
-  **Back to my own ring**, the browser's Back returns to them.
+- Changes to a ring that came in a link stay in the address. After **Back to my own ring**, the
+  browser's Back returns to them. If **Make this my own** can't save, the ring stays in the address.
+- Once what you typed is back in the field, **My own** gives the kept rhyme, and goes between the
+  two. An empty field isn't set aside.
+- Any press of the piano is a pick, even of the note that the child has. With two tabs open, it
+  keeps the notes of the saved ring, which has both tabs' changes.
 - Whenever its count is waiting for a first tap, a tab follows what has been changed in another. Its
   hand stays where it was put, unless the rhyme or who is in the ring has changed.
 - If two tabs change the same thing, the later change wins. A name, a note, a crown or a removal
@@ -145,13 +165,14 @@ claims are about the calls that return.
 
 ## The code
 
-It's in site/src, where a file's tests and styles have the same name as it does. The script that
-listens is in site/test.
+It's in site/src, where a file's tests and styles have the same name as it does. The scripts that
+drive the built page are in site/test.
 
 | Files | What they have |
 |-|-|
 | count, forecast | The rules of counting out, and the suggested start |
 | rhyme, notes, game | Syllables, pitches, and the ring of children |
+| own_ring | What's saved, with the rhyme and the notes that are kept |
 | play, saving, autoplay | The page's state |
 | sound, choir, synth, voice | What's heard, the port that it goes through, Web Audio, and vowels |
 | stage, figure, scenery, layout | The picture |
