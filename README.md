@@ -12,13 +12,6 @@ It's written in Stet, whose pages are experimental. It has been tried only in Ch
     stet prove          # proves its claims
     stet release        # writes the site to site/dist
 
-## Questions for the owner
-
-- **Should Make this my own also drop what's kept?** If the link has a classic, **My own** still
-  gives your earlier rhyme, since no classic may lose it. If it has a tuning, **My notes** still has
-  the notes of any child who was in your ring too. A link's child counts as yours if they have the
-  same id and name, so a friend's Ada from the first ring does, unless one of you renamed her.
-
 ## How to play
 
 | Key | What it does |
@@ -34,7 +27,10 @@ It's written in Stet, whose pages are experimental. It has been tried only in Ch
   from 2 to 12 children.
 - Pick a favorite, and a flag shows where to start. **Move the hand** goes there, and a crown marks
   any key that keeps your favorite on course.
-- **Sing it for me** taps Forward in time. You can still put in skips and reversals.
+- Beside that advice are the tricks of the *rescue*: the skips and reversals that save your favorite
+  without moving the hand. This verse's are marked in the rhyme, and a key says "now" when it's due.
+- **Sing it for me** taps Forward in time, or the rescue's keys while **Save my favorite** is on. You
+  can still put in skips and reversals.
 - The rhyme, the ring and the favorite are kept in your browser, and **Copy link** shares them. A
   count that's under way isn't kept.
 
@@ -46,6 +42,9 @@ These must always hold:
 - No classic or tuning loses the last rhyme of your own that you used, or the notes that you last
   picked.
 - A ring from a link changes nothing that you've saved until you say yes to **Make this my own**.
+- From any moment at which your favorite is in, following the rescue leaves her last, and no run of
+  taps does so with fewer tricks.
+- Following the rescue never changes the rest of it.
 
 Trying things doesn't cost you your work. One rhyme and one set of notes are kept, without asking,
 and they outlast a reload.
@@ -64,7 +63,31 @@ A ring from a link has **Make this my own**, which asks first. On yes, its rhyme
 favorite replace your own ring, it leaves the address, and the count goes on as it was. Its rhyme
 and notes then count as your own, as in a ring that was saved before. On no, nothing changes.
 
+**Make this my own** doesn't drop what's kept. If the link has a classic, **My own** still gives your
+earlier rhyme. If it has a tuning, **My notes** still has the notes of any child who was in your ring
+too, which means that they have the same id and name.
+
 The hand may be moved in the middle of a rhyme, even if that gives a child two syllables running.
+
+A *trick* is a Skip or a Reverse. The *rescue* is the run of taps, from now to the end of the count,
+that leaves the favorite last with the fewest tricks. It never moves the hand.
+
+- Where two runs tie, the first tap at which they differ decides: Skip beats Reverse, and either
+  beats Forward.
+- There's a rescue whenever the favorite is in and the count isn't over, and it's always up to date.
+  When she's on course it has no tricks, and there's no list.
+- **Save my favorite** is off when the page opens, and is neither saved nor put in a link. Flipping
+  it leaves the count as it was, and your own keys always do what they say.
+- While it's on and there's a rescue, **Sing it for me** and the tune above the rhyme follow the
+  rescue. Otherwise they follow Forward.
+- With 12 children and 120 syllables, taps keep up with the fastest tempo.
+
+The page has to be easy to read:
+
+- In a ring of any size, no name covers a face, and no head covers a name.
+- It's plain whose the flag is, and no bubble hides the pointing finger.
+- At 390 by 780, the ring, the three keys, the next syllable and the next trick are in sight
+  together, also for a ring from a link.
 
 ## The rules that it keeps
 
