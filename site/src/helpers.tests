@@ -77,3 +77,25 @@ pub fn Model.start_from(edit self, seat: Int) {
   var ahead = copy self
   if @is_in.get(seat) == true and ahead.creep() != seat { @hand = seat * 2 - @stride }
 }
+
+// Tries every run of taps with no tricks, then every run with one, and so on.
+pub fn slow_rescue(ring: Model, favorite: Int, rhyme_length: Int) -> List<Tap>? {
+  if not ring.is_in[favorite] or ring.is_in.count(is_in => is_in) == 1 { return none }
+  var tricks = 0
+  loop {
+    if first_run(ring, favorite, rhyme_length, tricks) is some(taps) { return taps }
+    tricks += 1
+  }
+}
+
+fn first_run(ring: Model, favorite: Int, rhyme_length: Int, tricks: Int) -> List<Tap>? {
+  if tricks < 0 or not ring.is_in[favorite] { return none }
+  for tap in [Tap.skip, Tap.reverse, Tap.forward] {
+    var ahead = copy ring
+    if ahead.tap(tap, rhyme_length) is none { return List<Tap>() }
+    spare = if tap == :forward { tricks } else { tricks - 1 }
+    if first_run(ahead, favorite, rhyme_length, spare) is some(rest) { return [tap] + rest }
+  }
+
+  none
+}

@@ -1,0 +1,114 @@
+// The run of taps that leaves a favorite singing with the fewest tricks, which are skips and
+// reversals. It's found by working back from the end of the count.
+must not panic
+
+import ./count { Count, RhymeLength, Seat, Tap, most_children, most_syllables }
+
+// All that the favorite's fate depends on. `remaining` is the syllables that this verse has left,
+// and she is `ahead` places on from the next singer, the way that the count is going.
+data Spot { size: Int, remaining: Int, ahead: Int, is_hand_on_singer: Bool }
+  where 1 <= size <= most_children and 1 <= remaining <= most_syllables and 0 <= ahead < size
+
+// One trick in each verse is always enough, so a tap that puts her out costs more than any rescue.
+const hopeless = most_children
+
+// The fewest tricks that are needed from each spot. That depends only on the rhyme's length, so one
+// Planner lasts from tap to tap.
+pub type Planner { pub readonly rhyme_length: RhymeLength, needed: List<u8> }
+
+pub fn Planner.new(rhyme_length: RhymeLength) -> Planner {
+  var needed = List.filled(slot_count, u8(0))
+  for slot in 0..slot_count {
+    spot = spot_in(slot) else continue
+    if spot.size > 1 and spot.remaining <= rhyme_length {
+      needed[slot] = u8(cost(needed, spot, best_tap(needed, spot, rhyme_length), rhyme_length))
+    }
+  }
+
+  Planner { rhyme_length, needed }
+}
+
+// Returns every tap from now to the end, or none if the favorite is out or the count is over.
+pub fn Planner.rescue(self, count: Count, favorite: Seat) -> List<Tap>? {
+  require count.rhyme_length == @rhyme_length
+
+  if count.is_over() { return none }
+  var spot = try spot_of(count, favorite), taps = List<Tap>()
+  while spot.size > 1 {
+    tap = best_tap(@needed, spot, @rhyme_length)
+    taps.push(tap)
+    spot = spot.after(tap, @rhyme_length) else panic("the best tap never puts her out")
+  }
+
+  taps
+}
+
+// Of taps that cost the same, Skip beats Reverse, and either beats Forward.
+fn best_tap(needed: [u8], spot: Spot, rhyme_length: RhymeLength) -> Tap {
+  skip = cost(needed, spot, :skip, rhyme_length)
+  reversal = cost(needed, spot, :reverse, rhyme_length)
+  forward = cost(needed, spot, :forward, rhyme_length)
+  if forward < min(skip, reversal) { :forward } else if reversal < skip { :reverse } else { :skip }
+}
+
+// The fewest tricks in a run that begins with this tap.
+fn cost(needed: [u8], spot: Spot, tap: Tap, rhyme_length: RhymeLength) -> Int {
+  next = spot.after(tap, rhyme_length) else return hopeless
+  Int(needed[next.slot()]) + if tap == :forward { 0 } else { 1 }
+}
+
+fn spot_of(count: Count, favorite: Seat) -> Spot? {
+  place = try count.singers.find(favorite)
+  size = count.singers.size
+  steps = if count.direction == :clockwise { place - count.next } else { count.next - place }
+  Spot {
+    size,
+    remaining: count.rhyme_length - count.melody.size,
+    ahead: around(steps, size),
+    is_hand_on_singer: count.is_hand_on_singer,
+  }
+}
+
+// Returns none if the tap puts her out.
+fn Spot.after(self, tap: Tap, rhyme_length: RhymeLength) -> Spot? {
+  steps = match tap {
+    :forward => @ahead
+    :skip => @ahead - 1
+    :reverse => @size - @ahead - if @is_hand_on_singer { 2 } else { 1 }
+  }
+
+  past_singer = around(steps, @size)
+  if @remaining > 1 {
+    ahead = around(past_singer - 1, @size)
+    return Spot { size: @size, remaining: @remaining - 1, ahead, is_hand_on_singer: true }
+  }
+
+  if past_singer == 0 { return none }
+  Spot {
+    size: @size - 1,
+    remaining: rhyme_length,
+    ahead: past_singer - 1,
+    is_hand_on_singer: false,
+  }
+}
+
+// Steps back are counted as steps on, round the rest of the ring.
+fn around(steps: Int, size: Int) -> Int {
+  if steps < 0 { steps + size } else { steps }
+}
+
+// Spots are numbered so that a tap always leads to an earlier slot.
+const slot_count = most_children * most_syllables * most_children * 2
+
+fn Spot.slot(self) -> Int {
+  moment = (@size - 1) * most_syllables + @remaining - 1
+  (moment * most_children + @ahead) * 2 + if @is_hand_on_singer { 1 } else { 0 }
+}
+
+fn spot_in(slot: Int) -> Spot? {
+  moment = slot / 2 / most_children
+  size = moment / most_syllables + 1
+  ahead = slot / 2 % most_children
+  if ahead >= size { return none }
+  Spot { size, remaining: moment % most_syllables + 1, ahead, is_hand_on_singer: slot % 2 == 1 }
+}
