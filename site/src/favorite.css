@@ -19,3 +19,6 @@
 .advice { display: flex; align-items: center; gap: 12px; min-height: 3rem; }
 .advice p { flex: 1; overflow-wrap: anywhere; }
 .advice button { flex: none; }
+
+.tricks { margin: 2px 0 0; padding-left: 1.5em; font-weight: 600; overflow-wrap: anywhere; }
+.tricks li { margin: 0; }

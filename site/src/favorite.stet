@@ -17,7 +17,17 @@ pub view Favorite() {
       <p>{words.advice(play.game)}</p>
       <MoveHandButton/>
     </div>
+    if not play.tricks.is_empty() { <Tricks/> }
   </section>
+}
+
+view Tricks() {
+  <div class="rescue">
+    <p class="muted" id="rescue-title">"Or, without moving the hand, tap Forward except for:"</p>
+    <ol class="tricks" aria-labelledby="rescue-title">
+      for i, trick in play.tricks key i { <li>{words.instruction(play.game, trick)}</li> }
+    </ol>
+  </div>
 }
 
 view MoveHandButton() {

@@ -1,6 +1,6 @@
 import test_tabs { BrowserTab, css, open_tab }
 import ./choir { Choir }
-import ./helpers { SilentChoir, forward, use_rhyme }
+import ./helpers { SilentChoir, forward, tricks, use_rhyme }
 
 with test_tabs, Choir = SilentChoir {}
 
@@ -66,4 +66,68 @@ test "the page says in writing what a key's crown means" {
   tab.click("Favorite Ada")
   expect crowned_keys(tab).has("Forward")
   expect tab.has_text(css(".legend"), "A key with a crown keeps your favorite on course.")
+}
+
+// The children who have gone out, in order.
+fn outs(tab: BrowserTab) -> Text {
+  tab.texts(css(".song li p")).filter_map(line => line.strip_suffix(" is out")).join(" ")
+}
+
+test "one reversal rescues Dev" {
+  tab = open_tab("/")
+  expect tab.count(css(".tricks")) == 0
+  tab.click("Favorite Dev")
+  expect tricks(tab) == [`Reverse on "plums," (verse 1, syllable 7)`] and flagged(tab) == ["Dev"]
+  forward(tab, 6)
+  tab.click("Reverse")
+  expect tab.texts(css(".child:has(.singing) .name")) == ["Esme"] and tab.count(css(".tricks")) == 0
+  forward(tab, 77)
+  expect tab.texts(css(".news")) == ["Dev is left singing!"]
+}
+
+test "a trick that's missed gives way to a later one, until the hand is moved" {
+  tab = open_tab("/")
+  tab.click("Favorite Dev")
+  forward(tab, 7)
+  expect tricks(tab) == [`Reverse on "comes." (verse 1, syllable 14)`]
+  forward(tab, 7)
+  expect tab.texts(css(".out .name")) == ["Gia"]
+  expect tricks(tab) == [`Reverse on "ples," (verse 3, syllable 2)`]
+  tab.click("Move the hand")
+  expect tab.count(css(".tricks")) == 0
+}
+
+test "a skip beats a reversal that would do as well" {
+  tab = open_tab("/")
+  tab.click("Favorite Bo")
+  forward(tab, 5)
+  expect crowned_keys(tab) == ["Reverse", "Skip"]
+  expect tricks(tab) == [`Skip on "and" (verse 1, syllable 6)`]
+}
+
+test "a favorite who is picked late can need two tricks" {
+  tab = open_tab("/")
+  forward(tab, 12)
+  tab.click("Favorite Gia")
+  expect crowned_keys(tab).is_empty()
+  second = `Reverse on "Ap" (verse 2, syllable 1)`
+  expect tricks(tab) == [`Skip on "day" (verse 1, syllable 13)`, second]
+  tab.click("Skip")
+  expect tricks(tab) == [second]
+  forward(tab, 1)
+  tab.click("Reverse")
+  forward(tab, 69)
+  expect outs(tab) == "1. Ada 2. Finn 3. Bo 4. Esme 5. Cleo 6. Dev"
+}
+
+test "the largest ring is rescued, in the longest rhyme and in a short one" {
+  tab = open_tab("/")
+  tab.click("Favorite Ada")
+  for _ in 0..5 { tab.click("Add a child") }
+  use_rhyme(tab, "la ".repeat(120))
+  expect tricks(tab) == [`Reverse on "la" (verse 2, syllable 9)`]
+  tab.click("Favorite Bo")
+  use_rhyme(tab, "one two")
+  expect tricks(tab)
+    == [`Skip on "one" (verse 1, syllable 1)`, `Reverse on "one" (verse 4, syllable 1)`]
 }

@@ -1,4 +1,4 @@
-import test_tabs { BrowserTab }
+import test_tabs { BrowserTab, css }
 import ./choir { Choir, Voice }
 import ./count { Tap }
 import ./notes
@@ -23,6 +23,8 @@ pub fn chord() -> Text {
 pub fn forward(tab: BrowserTab, times: Int) {
   for _ in 0..times { tab.press("f") }
 }
+
+pub fn tricks(tab: BrowserTab) -> List<Text> { tab.texts(css(".tricks li")) }
 
 pub fn use_rhyme(tab: BrowserTab, source: Str) {
   tab.click("Change rhyme")

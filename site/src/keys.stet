@@ -6,12 +6,7 @@ import ./count { Tap }
 import ./forecast
 import ./notes
 import ./play
-
-table label(tap: Tap) -> Str {
-  :forward => "Forward"
-  :skip    => "Skip"
-  :reverse => "Reverse"
-}
+import ./words { label }
 
 table letter(tap: Tap) -> shortcuts.Keys {
   :forward => "f"

@@ -6,6 +6,7 @@ import ./count { Seat, Tap, most_children }
 import ./game { Child, Game }
 import ./layout
 import ./notes { Note, Tuning }
+import ./rescue { Planner, tricks_in }
 import ./rhyme { Rhyme }
 import ./saving
 import ./sound
@@ -23,6 +24,14 @@ pub var taps_sung = 0
 // The child whom the ring's editor shows.
 pub var selected: Seat = 0
 pub var hand_laps = resting_laps(@game)
+
+// The planner is slow to make, so it follows only the rhyme's length.
+live rhyme_length = @game.count.rhyme_length
+live planner = Planner(@rhyme_length)
+
+// These are empty if there's no rescue.
+pub live rescue = @game.favorite.map(seat => @planner.rescue(@game.count, seat) else []) else []
+pub live tricks = tricks_in(@game.count, @rescue)
 
 pub fn tap(kind: Tap) {
   claim Game.tap.calls.size == 1

@@ -43,6 +43,21 @@ pub fn Planner.rescue(self, count: Count, favorite: Seat) -> List<Tap>? {
   taps
 }
 
+// A verse and a position in it are both numbered from 0.
+pub data Trick { tap: Tap, verse: Int, position: Int }
+
+// Where the skips and reversals fall, if these taps come next.
+pub fn tricks_in(count: Count, taps: [Tap]) -> List<Trick> {
+  var tricks = List<Trick>(), verse: Int = count.verses.size, position: Int = count.melody.size
+  for tap in taps {
+    if tap != :forward { tricks.push(Trick { tap, verse, position }) }
+    position += 1
+    if position == count.rhyme_length { (verse, position) = (verse + 1, 0) }
+  }
+
+  tricks
+}
+
 // Of taps that cost the same, Skip beats Reverse, and either beats Forward.
 fn best_tap(needed: [u8], spot: Spot, rhyme_length: RhymeLength) -> Tap {
   skip = cost(needed, spot, :skip, rhyme_length)

@@ -6,17 +6,16 @@ fn rescue_of(count: Count, favorite: Seat) -> List<Tap>? {
   Planner(count.rhyme_length).rescue(count, favorite)
 }
 
-// Each trick, with the number of taps that come before it.
-fn tricks_of(count: Count, favorite: Seat) -> List<(Int, Tap)> {
+fn tricks_of(count: Count, favorite: Seat) -> List<(Tap, Int, Int)> {
   taps = rescue_of(count, favorite) else panic("she's in")
-  List.filled_by(taps.size, at => (Int(at), taps[at])).filter(((_, tap)) => tap != :forward)
+  tricks_in(count, taps).map(trick => (trick.tap, trick.verse, trick.position))
 }
 
 test "the rescue matches answers that are known" {
   expect tricks_of(Count(7, 14), 0).is_empty()
-  expect tricks_of(Count(7, 14), 3) == [(6, :reverse)]
-  expect tricks_of(Count(12, 120), 0) == [(128, :reverse)]
-  expect tricks_of(Count(12, 2), 1) == [(0, :skip), (6, :reverse)]
+  expect tricks_of(Count(7, 14), 3) == [(:reverse, 0, 6)]
+  expect tricks_of(Count(12, 120), 0) == [(:reverse, 1, 8)]
+  expect tricks_of(Count(12, 2), 1) == [(:skip, 0, 0), (:reverse, 3, 0)]
 }
 
 test "there's no rescue for a favorite who is out, or once the count is over" {

@@ -1,7 +1,15 @@
 // The sentences that the page says about a game.
+import ./count { Tap }
 import ./forecast
 import ./game { Game }
 import ./notes
+import ./rescue { Trick }
+
+pub table label(tap: Tap) -> Str {
+  :forward => "Forward"
+  :skip    => "Skip"
+  :reverse => "Reverse"
+}
 
 pub fn news(game: Game) -> Text {
   if game.count.is_over() {
@@ -33,4 +41,9 @@ pub fn advice(game: Game) -> Text {
   } else {
     "{step} to leave {name} singing. As it stands, {game.name_of(last)} will be left."
   }
+}
+
+pub fn instruction(game: Game, trick: Trick) -> Text {
+  syllable = game.rhyme.syllables[trick.position].text
+  "{label(trick.tap)} on \"{syllable}\" (verse {trick.verse + 1}, syllable {trick.position + 1})"
 }
