@@ -1,6 +1,6 @@
 import test_tabs { BrowserTab, css, open_tab }
 import ./choir { Choir }
-import ./helpers { SilentChoir, forward, tricks, use_rhyme }
+import ./helpers { SilentChoir, due_keys, forward, marks, tricks, use_rhyme }
 
 with test_tabs, Choir = SilentChoir {}
 
@@ -78,8 +78,13 @@ test "one reversal rescues Dev" {
   expect tab.count(css(".tricks")) == 0
   tab.click("Favorite Dev")
   expect tricks(tab) == [`Reverse on "plums," (verse 1, syllable 7)`] and flagged(tab) == ["Dev"]
+  expect marks(tab) == "plums, Reverse" and due_keys(tab).is_empty()
   forward(tab, 6)
+  expect due_keys(tab) == ["Reverse"] and tab.texts(css("#now")) == ["now"]
+  expect tab.attribute("Reverse", "aria-describedby") == "now landing-reverse"
+  expect tab.attribute("Skip", "aria-describedby") == "landing-skip"
   tab.click("Reverse")
+  expect marks(tab) == "" and due_keys(tab).is_empty()
   expect tab.texts(css(".child:has(.singing) .name")) == ["Esme"] and tab.count(css(".tricks")) == 0
   forward(tab, 77)
   expect tab.texts(css(".news")) == ["Dev is left singing!"]
@@ -92,7 +97,7 @@ test "a trick that's missed gives way to a later one, until the hand is moved" {
   expect tricks(tab) == [`Reverse on "comes." (verse 1, syllable 14)`]
   forward(tab, 7)
   expect tab.texts(css(".out .name")) == ["Gia"]
-  expect tricks(tab) == [`Reverse on "ples," (verse 3, syllable 2)`]
+  expect tricks(tab) == [`Reverse on "ples," (verse 3, syllable 2)`] and marks(tab) == ""
   tab.click("Move the hand")
   expect tab.count(css(".tricks")) == 0
 }
@@ -102,7 +107,7 @@ test "a skip beats a reversal that would do as well" {
   tab.click("Favorite Bo")
   forward(tab, 5)
   expect crowned_keys(tab) == ["Reverse", "Skip"]
-  expect tricks(tab) == [`Skip on "and" (verse 1, syllable 6)`]
+  expect tricks(tab) == [`Skip on "and" (verse 1, syllable 6)`] and due_keys(tab) == ["Skip"]
 }
 
 test "a favorite who is picked late can need two tricks" {
@@ -112,9 +117,11 @@ test "a favorite who is picked late can need two tricks" {
   expect crowned_keys(tab).is_empty()
   second = `Reverse on "Ap" (verse 2, syllable 1)`
   expect tricks(tab) == [`Skip on "day" (verse 1, syllable 13)`, second]
+  expect marks(tab) == "day Skip"
   tab.click("Skip")
   expect tricks(tab) == [second]
   forward(tab, 1)
+  expect marks(tab) == "Ap- Reverse" and due_keys(tab) == ["Reverse"]
   tab.click("Reverse")
   forward(tab, 69)
   expect outs(tab) == "1. Ada 2. Finn 3. Bo 4. Esme 5. Cleo 6. Dev"

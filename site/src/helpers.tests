@@ -26,6 +26,13 @@ pub fn forward(tab: BrowserTab, times: Int) {
 
 pub fn tricks(tab: BrowserTab) -> List<Text> { tab.texts(css(".tricks li")) }
 
+pub fn due_keys(tab: BrowserTab) -> List<Text> { tab.texts(css(".key:has(.now) strong")) }
+
+// Each syllable of the rhyme that's marked, followed by its mark.
+pub fn marks(tab: BrowserTab) -> Text {
+  tab.texts(css(".syllable:has(.mark) :is(.word, .mark)")).join(" ")
+}
+
 pub fn use_rhyme(tab: BrowserTab, source: Str) {
   tab.click("Change rhyme")
   tab.type("Your rhyme", source)

@@ -17,6 +17,12 @@ strong { display: flex; align-items: center; gap: 7px; font-size: 1.2rem; }
 .landing { max-width: 100%; overflow: hidden; text-overflow: ellipsis; white-space: nowrap; }
 .crown { position: absolute; top: 7px; left: 10px; }
 .crown :global(svg) { fill: #ffd04a; }
+.now {
+  position: absolute; top: -12px; left: 50%; translate: -50%; padding: 0 12px 2px;
+  border: 2px solid #ffd04a; border-radius: 99px; background: #21151a; color: #ffd04a;
+  font-weight: 700; line-height: 1.3;
+}
+
 .cap { position: absolute; top: 4px; right: 7px; }
 .cap :global(kbd kbd) { border: 0; border-radius: 5px; background: #fff9; color: #21151a; }
 

@@ -54,13 +54,14 @@ view Key(tap: Tap, children: view()) {
   live hue = @landing.map(seat => notes.hue(play.game.note_of(seat))) else 0
   live spares_favorite =
     play.game.favorite is some(favorite) and forecast.spares(play.game.count, tap, favorite)
+  live is_due = tap != :forward and play.rescue.first() == tap
 
   <button
     class="key plain {tap.name}"
     style.--hue={@hue}
     aria-label={label(tap)}
     aria-keyshortcuts={letter(tap)}
-    aria-describedby="landing-{tap.name}"
+    aria-describedby={if @is_due { "now landing-{tap.name}" } else { "landing-{tap.name}" }}
     disabled={@landing is none}
     on.click={play.tap(tap)}
   >
@@ -74,6 +75,7 @@ view Key(tap: Tap, children: view()) {
     if @spares_favorite {
       <span class="crown"><Icon name={icons.crown}/></span>
     }
+    if @is_due { <span class="now" id="now">"now"</span> }
     <span class="cap"><shortcuts.KeyCaps keys={letter(tap)}/></span>
   </button>
 }

@@ -1,7 +1,13 @@
 .progress { margin-right: auto; font-size: 0.85rem; font-variant-numeric: tabular-nums; }
 
 .line { display: flex; flex-wrap: wrap; }
-.syllable { flex: 1 1 0; min-width: fit-content; border-radius: 8px; text-align: center; }
+
+/* Every row has room for a mark, so that the words stay still as marks come and go. */
+.syllable {
+  position: relative; flex: 1 1 0; min-width: fit-content; padding-bottom: 15px; border-radius: 8px;
+  text-align: center;
+}
+
 .syllable[aria-current="true"] { background: color-mix(in oklab, var(--primary) 14%, transparent); }
 
 /* These are the five lines of a treble staff, on which a step is 3px. */
@@ -25,7 +31,13 @@
 .sung .word { color: var(--muted-foreground); }
 .last .word { font-weight: 700; }
 
+.mark {
+  position: absolute; bottom: 1px; left: 50%; translate: -50%; padding: 0 4px; border-radius: 5px;
+  background: #ffd04a; color: #21151a; font-size: 11px; font-weight: 700; line-height: 15px;
+}
+
 @media (max-width: 600px) {
   .progress { order: 1; flex-basis: 100%; }
   .word { font-size: 0.95rem; }
+  .mark { padding: 0 2px; font-size: 10px; }
 }

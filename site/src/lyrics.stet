@@ -5,6 +5,7 @@ import ./forecast
 import ./notes
 import ./play
 import ./rhyme_editor { RhymeEditor }
+import ./words
 
 // A longer rhyme is shown a page at a time, so that the words being sung are always in sight.
 const rows_on_a_page = 4
@@ -52,6 +53,7 @@ view Syllable(position: Int) {
   syllable = play.game.rhyme.syllables.get(position) else return
   seat = @verse.melody[position]
   note = play.game.note_of(seat)
+  trick = play.tricks.first_where(it => it.verse == @count.verses.size and it.position == position)
 
   <span
     class="syllable"
@@ -67,5 +69,6 @@ view Syllable(position: Int) {
     <span class="word">
       {syllable.text} if not syllable.ends_word { "-" }
     </span>
+    if trick is some(due) { <span class="mark">{words.label(due.tap)}</span> }
   </span>
 }

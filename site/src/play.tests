@@ -5,7 +5,9 @@ import random
 import test_tabs { BrowserTab, css, open_blank_tab }
 import ./choir { Choir }
 import ./game { Setup }
-import ./helpers { Model, SilentChoir, chord, melody, use_rhyme }
+import ./helpers {
+  Model, SilentChoir, chord, due_keys, marks, melody, slow_rescue, tricks, use_rhyme,
+}
 
 with test_tabs, Choir = SilentChoir {}
 
@@ -32,6 +34,7 @@ type Control =
   | start_over
 
 const syllables: List<Text> = ["one", "two", "three", "four"]
+const key_names: List<Text> = ["Forward", "Skip", "Reverse"]
 const lullaby: List<Text> = ["D4", "A4", "F4", "C5", "E5", "D5", "G4", "F5", "A5", "E4", "G5", "C4"]
 
 // `kept` is the note that they had just after anyone's was last picked.
@@ -203,7 +206,28 @@ fn Session.misplaced_start(self) -> Int? {
   @winning_starts().first_where(start => @landing(:forward) != start)
 }
 
+// It's empty if there's no rescue.
+fn Session.rescue(self) -> List<Tap> {
+  seat = @members.find_where(member => @favorite == member.name) else return []
+  slow_rescue(@ring, seat, @length) else []
+}
+
+fn Session.compare_rescue(self) {
+  var listed = List<Text>(), marked = List<Text>(), due = List<Text>()
+  for ahead, tap in @rescue() {
+    if tap == :forward { continue }
+    (verse, position) = ((@sung.size + ahead) / @length, (@sung.size + ahead) % @length)
+    (key, word) = (key_names[Int(tap)], syllables[position])
+    listed.push("{key} on \"{word}\" (verse {verse + 1}, syllable {position + 1})")
+    if verse == @sung.size / @length { marked.push("{word} {key}") }
+    if ahead == 0 { due.push(key) }
+  }
+
+  expect tricks(@tab) == listed and marks(@tab) == marked.join(" ") and due_keys(@tab) == due
+}
+
 fn Session.compare(self) {
+  @compare_rescue()
   seats = List.filled_by(@members.size, seat => Int(seat))
   expect @tab.texts(css(".child .name")) == @names(seats)
   expect @tab.texts(css(".out .name")) == @names(seats.filter(seat => not @ring.is_in[seat]))
