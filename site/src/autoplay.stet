@@ -1,10 +1,16 @@
-// Taps Forward in time, while the player is free to put in skips and reversals.
+// Taps Forward or the rescue's keys in time, while the player is free to put in taps of her own.
 import icons { Icon }
+import ./count { Tap }
 import ./play
 import ./sound
 
 var is_playing = false
 var beats_a_minute = 200
+var is_rescuing = false
+
+// Any tap after these is Forward.
+pub live planned_taps = if @is_rescuing { play.rescue } else { List<Tap>() }
+live next_tap = @planned_taps.first() else Tap.forward
 
 pub fn stop() { @is_playing = false }
 
@@ -13,7 +19,7 @@ fn start() {
 
   if play.game.count.is_over() { play.start_over() }
   @is_playing = true
-  play.tap(:forward)
+  play.tap(@next_tap)
 }
 
 fn start_over() {
@@ -28,13 +34,17 @@ task keep_time {
 
   if play.game.count.is_over() or not sound.is_tab_visible { return stop() }
   await sleep(1m / @beats_a_minute * play.game.rhyme.beats_before(play.game.count.melody.size))
-  play.tap(:forward)
+  play.tap(@next_tap)
 }
 
 pub view Transport() {
   <div class="transport">
     <PlayButton/>
-    <label>
+    <label class="rescuing">
+      <input type="checkbox" role="switch" checked={edit @is_rescuing}/>
+      "Save my favorite"
+    </label>
+    <label class="tempo">
       "Tempo"
       <input type="range" min="80" max="480" step="20" value={edit @beats_a_minute}/>
     </label>

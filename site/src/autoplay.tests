@@ -1,6 +1,6 @@
-import test_tabs { css, open_tab, wait }
+import test_tabs { BrowserTab, css, open_tab, role, wait }
 import ./choir { Choir }
-import ./helpers { SilentChoir, melody, use_rhyme }
+import ./helpers { SilentChoir, copy_link, forward, melody, outs, tricks, tune, use_rhyme }
 
 with test_tabs, Choir = SilentChoir {}
 
@@ -42,4 +42,106 @@ test "it stops when the player turns to something else" {
 
   wait(5s)
   expect Choir.sing.calls.size == 1
+}
+
+fn singer(tab: BrowserTab) -> Text { tab.texts(css(".child:has(.singing) .name")).join(" ") }
+
+fn news_at_the_end(tab: BrowserTab) -> Text {
+  wait(1m)
+  tab.texts(css(".news")).join("")
+}
+
+test "it sings the rescue while the switch is on" {
+  tab = open_tab("/")
+  tab.click("Favorite Dev")
+  expect tune(tab) == "C4 E4 G4 A4 C5 E5 D5 C4 E4 G4 A4 C5 E5 D5"
+  tab.click(role(:switch, "Save my favorite"))
+  expect tune(tab) == "C4 E4 G4 A4 C5 E5 C5 A4 G4 E4 C4 D5 E5 C5"
+  for _ in 0..2 {
+    tab.click("Sing it for me")
+    expect news_at_the_end(tab) == "Dev is left singing!"
+    expect outs(tab) == "1. Esme 2. Cleo 3. Finn 4. Bo 5. Gia 6. Ada"
+  }
+
+  tab.click("Save my favorite")
+  tab.click("Sing it for me")
+  expect news_at_the_end(tab) == "Ada is left singing!"
+}
+
+test "its very first tap can be a trick, even when it has to start over" {
+  tab = open_tab("/")
+  forward(tab, each(0, 84))
+  tab.click("Favorite Bo")
+  tab.click("Save my favorite")
+  tab.click("Sing it for me")
+  expect singer(tab) == "Bo" and tab.texts(css(".bubble")) == ["Ap"]
+}
+
+test "it goes on with the new rescue after a tap of the player's" {
+  tab = open_tab("/")
+  tab.click("Favorite Bo")
+  tab.click("Save my favorite")
+  tab.click("Sing it for me")
+  tab.click("Start over")
+  tab.click("Favorite Dev")
+  tab.click("Sing it for me")
+  wait(400ms)
+  tab.click("Skip")
+  expect singer(tab) == "Dev" and tricks(tab) == [`Reverse on "when" (verse 1, syllable 10)`]
+  expect news_at_the_end(tab) == "Dev is left singing!"
+}
+
+test "it follows a change that's made just before a beat" {
+  tab = open_tab("/")
+  tab.click("Favorite Dev")
+  tab.click("Save my favorite")
+  tab.click("Sing it for me")
+  wait(1700ms)
+  expect tab.texts(css(".bubble")) == ["and"]
+  (control, next, left) = each(
+    ("Move the hand", "Cleo", "Dev"),
+    ("Favorite Ada", "Gia", "Ada"),
+    ("Save my favorite", "Gia", "Ada"),
+  )
+  tab.click(control)
+  wait(200ms)
+  expect singer(tab) == next and news_at_the_end(tab) == "{left} is left singing!"
+}
+
+test "the switch is neither saved nor put in a link" {
+  tab = open_tab("/")
+  tab.click("Favorite Dev")
+  (link, saved) = (copy_link(tab), tab.stored(:local, "setup"))
+  tab.click("Save my favorite")
+  expect tab.is_checked("Save my favorite")
+  expect copy_link(tab) == link and tab.stored(:local, "setup") == saved
+  tab.reload()
+  expect not tab.is_checked("Save my favorite")
+}
+
+test "the player's own keys do what they say, even from the switch" {
+  tab = open_tab("/")
+  for _ in 0..5 {
+    tab.press_in("Bo, E4", "enter")
+    tab.click("Next child")
+    tab.click("Remove")
+  }
+
+  use_rhyme(tab, "one two")
+  tab.click("Favorite Bo")
+  tab.click("Forward")
+  expect tricks(tab) == [`Skip on "two" (verse 1, syllable 2)`]
+  tab.click("Save my favorite")
+  if each(true, false) { tab.click("Forward") } else { tab.press_in("Save my favorite", "f") }
+  expect outs(tab) == "1. Bo" and tricks(tab).is_empty()
+}
+
+test "it taps Forward for a favorite who is out" {
+  tab = open_tab("/")
+  tab.click("Favorite Gia")
+  forward(tab, 14)
+  expect tricks(tab).is_empty()
+  tab.click("Save my favorite")
+  tab.click("Sing it for me")
+  expect news_at_the_end(tab) == "Ada is left singing!"
 }

@@ -1,6 +1,6 @@
 import test_tabs { BrowserTab, css, open_tab }
 import ./choir { Choir }
-import ./helpers { SilentChoir, due_keys, forward, marks, tricks, use_rhyme }
+import ./helpers { SilentChoir, due_keys, forward, marks, outs, tricks, use_rhyme }
 
 with test_tabs, Choir = SilentChoir {}
 
@@ -66,11 +66,6 @@ test "the page says in writing what a key's crown means" {
   tab.click("Favorite Ada")
   expect crowned_keys(tab).has("Forward")
   expect tab.has_text(css(".legend"), "A key with a crown keeps your favorite on course.")
-}
-
-// The children who have gone out, in order.
-fn outs(tab: BrowserTab) -> Text {
-  tab.texts(css(".song li p")).filter_map(line => line.strip_suffix(" is out")).join(" ")
 }
 
 test "one reversal rescues Dev" {

@@ -27,40 +27,42 @@ pub fn spares(count: Count, tap: Tap, favorite: Seat) -> Bool {
   not count.is_over() and last_singer(count.after_tap(tap)) == favorite
 }
 
-// The verse that's under way, as it'll be if the rest of its taps are forward ones. Once the count
-// is over, it's the last verse.
-pub fn plain_verse(count: Count) -> Verse {
+// The verse that's under way, as it'll be if these taps come next, and then forward ones. Once the
+// count is over, it's the last verse.
+pub fn verse_ahead(count: Count, taps: [Tap]) -> Verse {
   claim result.melody.size == count.rhyme_length
   claim count.melody.is_prefix_of(result.melody)
   claim if count.is_over() { count.verses.last() == result }
-  claim if not count.is_over() { result == verse_when_tapped(count) }
+  claim if not count.is_over() { result == verse_when_tapped(count, taps) }
   claim terminates
 
-  var ahead = count
+  var ahead = count, rest = taps
   while not ahead.is_over() and ahead.verses.size == count.verses.size {
     invariant if ahead.verses.size == count.verses.size {
-      verse_when_tapped(ahead) == verse_when_tapped(count)
+      verse_when_tapped(ahead, rest) == verse_when_tapped(count, taps)
         and count.melody.is_prefix_of(ahead.melody)
     } else {
-      ahead.verses.last() == verse_when_tapped(count)
+      ahead.verses.last() == verse_when_tapped(count, taps)
         and count.melody.is_prefix_of(ahead.verses[ahead.verses.size - 1].melody)
     }
 
     decreases (ahead.singers.size, ahead.rhyme_length - ahead.melody.size)
 
-    _ = ahead.tap(:forward)
+    _ = ahead.tap(rest.first() else :forward)
+    if not rest.is_empty() { rest = rest[1..] }
   }
 
   ahead.verses[ahead.verses.size - 1]
 }
 
-// The verse that the real taps make, if the rest of them are forward ones.
-spec fn verse_when_tapped(count: Count) -> Verse? {
+// The verse that the real taps make, if these are followed by forward ones.
+spec fn verse_when_tapped(count: Count, taps: [Tap]) -> Verse? {
   decreases count.rhyme_length - count.melody.size
 
   if count.is_over() { return none }
-  ahead = count.after_tap(:forward)
-  if ahead.melody.is_empty() { ahead.verses.last() } else { verse_when_tapped(ahead) }
+  (tap, rest) = if taps.is_empty() { (Tap.forward, taps) } else { (taps[0], taps[1..]) }
+  ahead = count.after_tap(tap)
+  if ahead.melody.is_empty() { ahead.verses.last() } else { verse_when_tapped(ahead, rest) }
 }
 
 // How many places the last singer is ahead of the next one.

@@ -44,5 +44,6 @@ test "the tune ahead goes on from what has been sung" {
   var count = Count(3, 5)
   _ = count.tap(:skip)
   _ = count.tap(:reverse)
-  expect plain_verse(count) == Verse { melody: [1, 0, 2, 1, 0], out: 0 }
+  expect verse_ahead(count, []) == Verse { melody: [1, 0, 2, 1, 0], out: 0 }
+  expect verse_ahead(count, [:forward, :reverse]) == Verse { melody: [1, 0, 2, 0, 1], out: 1 }
 }

@@ -24,6 +24,12 @@ pub fn forward(tab: BrowserTab, times: Int) {
   for _ in 0..times { tab.press("f") }
 }
 
+// The children who have gone out, in order.
+pub fn outs(tab: BrowserTab) -> Text {
+  tab.texts(css(".song li p")).filter_map(line => line.strip_suffix(" is out")).join(" ")
+}
+
+pub fn tune(tab: BrowserTab) -> Text { tab.texts(css(".bead")).join(" ") }
 pub fn tricks(tab: BrowserTab) -> List<Text> { tab.texts(css(".tricks li")) }
 
 pub fn due_keys(tab: BrowserTab) -> List<Text> { tab.texts(css(".key:has(.now) strong")) }

@@ -11,7 +11,7 @@ import ./words
 const rows_on_a_page = 4
 
 live count = play.game.count
-live verse = forecast.plain_verse(@count)
+live verse = forecast.verse_ahead(@count, autoplay.planned_taps)
 live sung = if @count.is_over() { @count.rhyme_length } else { @count.melody.size }
 live pages = play.game.rhyme.rows().chunks(rows_on_a_page).map(rows => rows.map(row => row))
 live page = @pages.find_where(rows => rows.any(row => row.has(@sung))) else (@pages.size - 1)

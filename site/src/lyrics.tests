@@ -1,10 +1,8 @@
-import test_tabs { BrowserTab, css, open_tab }
+import test_tabs { css, open_tab }
 import ./choir { Choir }
-import ./helpers { SilentChoir, forward, use_rhyme }
+import ./helpers { SilentChoir, forward, tune, use_rhyme }
 
 with test_tabs, Choir = SilentChoir {}
-
-fn tune(tab: BrowserTab) -> Text { tab.texts(css(".bead")).join(" ") }
 
 test "the tune ahead follows each skip, reversal and child who goes out" {
   tab = open_tab("/")

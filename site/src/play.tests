@@ -17,6 +17,7 @@ type Control =
   | skip
   | reverse
   | sing_for_me
+  | save_my_favorite
   | count_from_here
   | move_the_hand
   | favorite
@@ -46,6 +47,7 @@ type Session {
   length: Int,
   ring: Model,
   favorite: Text? = none,
+  is_rescuing: Bool = false,
   // These are the seats that have sung in this count, and the notes of the whole session.
   sung: List<Int> = [],
   heard: List<Text> = [],
@@ -75,8 +77,12 @@ fn Session.use(edit self, control: Control, seat: Int) {
     :sing_for_me => {
       @tab.click("Sing it for me")
       if @is_over() { @begin_count() }
-      @sing(:forward)
+      @sing(@planned().first() else :forward)
       if not @is_over() { @tab.click("Pause") }
+    }
+    :save_my_favorite => {
+      @tab.click("Save my favorite")
+      @is_rescuing = not @is_rescuing
     }
     :count_from_here => {
       if @click_if("Count from here", @ring.is_in[seat] and not @is_over()) {
@@ -212,6 +218,10 @@ fn Session.rescue(self) -> List<Tap> {
   slow_rescue(@ring, seat, @length) else []
 }
 
+fn Session.planned(self) -> List<Tap> {
+  if @is_rescuing { @rescue() } else { [] }
+}
+
 fn Session.compare_rescue(self) {
   var listed = List<Text>(), marked = List<Text>(), due = List<Text>()
   for ahead, tap in @rescue() {
@@ -242,8 +252,9 @@ fn Session.compare(self) {
   var verse: List<Int> = @sung[finished * @length..], ahead = copy @ring
   expect @tab.texts(css(".progress"))
     == ["Verse {finished + 1} of {seats.size - 1} · {verse.size} of {@length} sung"]
-  while verse.size < @length {
-    verse.push(ahead.tap(:forward, @length) else panic("it's not over"))
+  planned = @planned()
+  for step in 0..@length - verse.size {
+    verse.push(ahead.tap(planned.get(step) else :forward, @length) else panic("it's not over"))
   }
 
   expect @tab.texts(css(".bead")) == @notes(verse)
@@ -286,6 +297,7 @@ test "My notes changes only the notes, at each stage of a count" {
 test "the page agrees with the model through any mix of controls" {
   set_time_limit(3m)
   var session = Session.open(), rng = random.new(each(0..6))
+  if rng.below(2) == 0 { session.use(:save_my_favorite, 0) }
   for _ in 0..60 {
     choices = if rng.below(3) == 0 { Control.all.size } else { Tap.all.size }
     session.use(Control.all[rng.below(choices)], rng.below(session.members.size))
