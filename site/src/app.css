@@ -1,6 +1,6 @@
 /* The picture is as large as it can be while its keys still fit in the window. */
 main {
-  --picture: clamp(480px, (100dvh - 230px) * 1.29, 960px);
+  --picture: clamp(480px, (100dvh - 230px) * 1.23, 960px);
   display: grid; grid-template-columns: minmax(0, var(--picture)) minmax(430px, 1fr); gap: 12px 20px;
   align-items: start; max-width: calc(var(--picture) + 560px); margin: 0 auto; padding: 12px 24px 40px;
 }

@@ -2,7 +2,7 @@
 import ./layout { height, width }
 
 const far_hills = "M0 128Q110 78 250 118T520 112T800 104V200H0Z"
-const meadow = "M0 152Q200 124 420 140T800 136V620H0Z"
+const meadow = "M0 152Q200 124 420 140T800 136V{height}H0Z"
 
 // Stepping by two irrational fractions scatters things evenly, and the same way every time.
 fn scatter(index: Int, step: F64, length: F64) -> F64 {

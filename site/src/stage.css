@@ -6,7 +6,7 @@
 .shadow { fill: #10281c55; stroke: transparent; stroke-width: 3; transition: stroke 0.15s; }
 .next .shadow { stroke: #fffbe8; }
 
-.tag { transform-origin: 0 11px; }
+.tag { transform-origin: 0 9px; }
 .tag rect { fill: #10281c99; }
 .name { fill: #fffbe8; font-size: 15px; font-weight: 700; text-anchor: middle; }
 .child:is(:hover, [aria-pressed="true"]) .tag rect { fill: #fffbe8; }

@@ -16,7 +16,7 @@ fn place_of(seat: Seat) -> Point {
   laps = layout.laps_of(seat, @size)
   if not play.game.count.singers.has(seat) { return layout.sidelines.at(laps) }
   if play.game.count.is_over() {
-    Point { ..center, y: center.y + 30.0 }
+    Point { ..center, y: center.y + 20.0 }
   } else {
     layout.ring.at(laps)
   }
@@ -81,13 +81,30 @@ view Singer(seat: Seat, child: Child) {
   </g>
 }
 
+// The letters are fitted to the tag, so it takes the same room in any font.
 view NameTag(name: Str) {
-  live half_width = 8.0 + F64(unicode.display_width(name)) * 4.8
+  live width = min(natural_width(name), layout.widest_name)
 
   <g class="tag">
-    <rect x={-@half_width} y="11" width={@half_width * 2.0} height="22" rx="11"/>
-    <text class="name" y="27">{name}</text>
+    <rect x={-@width / 2.0 - 6.0} y="9" width={@width + 12.0} height="21" rx="10"/>
+    <text class="name" y="25" textLength={@width} lengthAdjust="spacingAndGlyphs">{name}</text>
   </g>
+}
+
+// This is about right for a bold sans serif of 15px.
+fn natural_width(name: Str) -> F64 {
+  var width = F64(unicode.display_width(name)) * 8.8
+  for c in name.chars {
+    width += match c {
+      'i' | 'j' | 'l' | 'I' | ' ' | '.' | '\'' => -4.6
+      'f' | 'r' | 't' | '-' => -3.4
+      'm' | 'w' | 'M' | 'W' => 4.0
+      'A'..='Z' => 1.4
+      else => 0.0
+    }
+  }
+
+  width
 }
 
 view Flag() {
