@@ -6,11 +6,14 @@
 .shadow { fill: #10281c55; stroke: transparent; stroke-width: 3; transition: stroke 0.15s; }
 .next .shadow { stroke: #fffbe8; }
 
-.tag { transform-origin: 0 9px; }
+.tag { transform-origin: 0 9px; scale: 1.2; }
 .tag rect { fill: #10281c99; }
 .name { fill: #fffbe8; font-size: 15px; font-weight: 700; text-anchor: middle; }
 .child:is(:hover, [aria-pressed="true"]) .tag rect { fill: #fffbe8; }
 .child:is(:hover, [aria-pressed="true"]) .name { fill: #2b1d2e; }
+.child.flagged .tag rect { fill: #ffd04a; }
+.child.flagged .name { fill: #2b1d2e; }
+.child.flagged[aria-pressed="true"] .tag rect { stroke: #fffbe8; stroke-width: 2; }
 
 .glow { pointer-events: none; }
 .glow circle { fill: oklch(0.82 0.15 var(--hue)); opacity: 0.22; transform-origin: 0 -38px; }
@@ -22,7 +25,11 @@
   fill: none; stroke: #fffbe877; stroke-width: 5; stroke-linecap: round; stroke-linejoin: round;
 }
 
-.hand { transition: rotate 0.16s ease-out; stroke: #3b2a3a; stroke-width: 3; stroke-linejoin: round; }
+.hand {
+  scale: 0.76; transition: rotate 0.16s ease-out;
+  stroke: #3b2a3a; stroke-width: 3; stroke-linejoin: round;
+}
+
 .hand > * { translate: 6px 0; }
 .glove { fill: #fffbe8; }
 .knuckles { fill: none; stroke-width: 2; stroke-linecap: round; }

@@ -53,11 +53,13 @@ view Singer(seat: Seat, child: Child) {
   live place = place_of(seat)
   live pose = pose_of(seat)
   live is_next = play.game.count.next_singer() == seat and not play.game.count.is_over()
+  live has_flag = play.game.suggested_start() == seat and not play.game.count.is_over()
 
   <g
     class="child"
     class.out={@pose == :holding}
     class.next={@is_next}
+    class.flagged={@has_flag}
     role="button"
     tabindex="0"
     aria-label="{child.label()}, {notes.name(child.note)}{if @pose == :holding { ", out" } else { "" }}"
@@ -75,7 +77,9 @@ view Singer(seat: Seat, child: Child) {
       </g>
     }
     <ellipse class="shadow" rx="30" ry="9"/>
-    if play.game.suggested_start() == seat and not play.game.count.is_over() { <Flag/> }
+    if @has_flag {
+      <Flag side={if seat * 2 <= @size { 1 } else { -1 }}/>
+    }
     <Figure child={child} pose={@pose} is_favorite={play.game.favorite == seat}/>
     <NameTag name={child.label()}/>
   </g>
@@ -107,11 +111,12 @@ fn natural_width(name: Str) -> F64 {
   width
 }
 
-view Flag() {
-  <g class="flag" transform="translate(38 0)">
-    <path d="M0 0V-84"/>
-    <path d="M0-84H54L46-72L54-60H0Z"/>
-    <text x="24" y="-67">
+// The pole is in the child's hand, and the flag flies away from the ring. `side` is 1 for the
+// right.
+view Flag(side: Int) {
+  <g class="flag">
+    <path transform="scale({side} 1)" d="M27-20L36-84H80L76-73L80-62H33Z"/>
+    <text x={side * 55} y="-68">
       if play.game.count.has_begun() { "here" } else { "start" }
     </text>
   </g>
@@ -120,7 +125,8 @@ view Flag() {
 view Hand() {
   live is_clockwise = play.game.count.direction == :clockwise
 
-  <g transform="translate({center.x} {center.y - 22.0})">
+  // It's high enough to clear the bubble of the child at the bottom.
+  <g transform="translate({center.x} {center.y - 55.0})">
     <g class="way" transform={if @is_clockwise { "scale(1 .64)" } else { "scale(-1 .64)" }}>
       <path d="M-118-43A126 126 0 0 1-22-124l-16-12m16 12l-11 17"/>
       <path d="M118 43A126 126 0 0 1 22 124l16 12m-16-12l11-17"/>

@@ -3,7 +3,7 @@ import json
 import test_tabs { BoundingBox, BrowserTab, css, open_blank_tab }
 import ./choir { Choir }
 import ./game { Look, Setup }
-import ./helpers { SilentChoir, forward }
+import ./helpers { SilentChoir, forward, use_rhyme }
 
 with test_tabs, Choir = SilentChoir {}
 
@@ -28,14 +28,23 @@ fn is_inside(inner: BoundingBox, outer: BoundingBox) -> Bool {
     and inner.y + inner.height <= outer.y + outer.height
 }
 
-// Returns the tag and the figure of each child, with their seat.
-fn measure(tab: BrowserTab) -> List<(Int, BoundingBox, BoundingBox)> {
+data Place { seat: Int, tag: BoundingBox, figure: BoundingBox }
+
+fn measure(tab: BrowserTab) -> List<Place> {
   tags = tab.bounding_boxes(css(".tag"))
   figures = tab.bounding_boxes(css(".figure"))
-  List.filled_by(tags.size, seat => (Int(seat), tags[seat], figures[seat]))
+  List.filled_by(tags.size, seat => Place { seat, tag: tags[seat], figure: figures[seat] })
 }
 
-test "no name touches another child or name, whoever is in or out" {
+fn expect_apart(places: [Place]) {
+  for place in places {
+    for other in places.filter(it => it.seat != place.seat) {
+      expect not place.tag.overlaps(other.tag) and not place.tag.overlaps(other.figure)
+    }
+  }
+}
+
+test "no name or flag touches another child or their name, whoever is in or out" {
   set_time_limit(3m)
   ring_size = each(2..=12)
   tab = open_ring(ring_size, "la", each(390, 1280))
@@ -44,25 +53,44 @@ test "no name touches another child or name, whoever is in or out" {
   expect places.size == ring_size
 
   // Two counts that leave different children show everybody's place on the sidelines.
-  for first_key in ["f", "s"] {
+  for (first_key, left) in [("f", ring_size - 1), ("s", 0)] {
     tab.press(first_key)
     forward(tab, ring_size - 2)
+    expect tab.count(css(".child.out")) == ring_size - 1
     ending = measure(tab)
     expect_apart(ending)
-    left = if first_key == "f" { ring_size - 1 } else { 0 }
-    expect tab.count(css(".child.out")) == ring_size - 1
-    places.extend(ending.filter(((seat, _, _)) => seat != left))
+    places.extend(ending.filter(place => place.seat != left))
     tab.click("Start over")
   }
 
   expect_apart(places)
-  expect places.all(((_, tag, figure)) => is_inside(tag, picture) and is_inside(figure, picture))
+  expect places.all(place => is_inside(place.tag, picture) and is_inside(place.figure, picture))
+
+  // Each tap passes the flag on to the next child, who holds it.
+  use_rhyme(tab, "la ".repeat(13))
+  var holders = Set<Int>()
+  for _ in 0..ring_size {
+    flag = tab.bounding_box(css(".flag"))
+    figure = tab.bounding_box(css(".flagged:has(.flag) .figure"))
+    holder = places.first_where(place => figure.overlaps(place.figure))?.seat else panic("it moved")
+    expect flag.overlaps(figure)
+    for other in places.filter(place => place.seat != holder) {
+      expect not flag.overlaps(other.tag) and not flag.overlaps(other.figure)
+    }
+
+    holders.add(holder)
+    forward(tab, 1)
+  }
+
+  expect holders.size == ring_size
 }
 
-fn expect_apart(places: [(Int, BoundingBox, BoundingBox)]) {
-  for (seat, tag, _) in places {
-    for (other, other_tag, figure) in places {
-      expect other == seat or not (tag.overlaps(other_tag) or tag.overlaps(figure))
-    }
+test "the widest bubble leaves the hand in sight, whoever sings" {
+  set_time_limit(3m)
+  ring_size = each(2..=12)
+  tab = open_ring(ring_size, "looooooooooong ".repeat(13), 1280)
+  for _ in 0..ring_size {
+    forward(tab, 1)
+    expect not tab.bounding_box(css(".bubble")).overlaps(tab.bounding_box(css(".glove")))
   }
 }
