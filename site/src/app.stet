@@ -5,6 +5,7 @@ import widgets/toasts
 import ./autoplay { Transport }
 import ./choir { Choir }
 import ./count { Count }
+import ./cue { Cue }
 import ./favorite { Favorite }
 import ./game { Game }
 import ./keys { Keys }
@@ -106,6 +107,7 @@ view Page() {
         <Stage/>
         <p class="news" role="status">{words.news(play.game)}</p>
       </div>
+      <Cue/>
       <Keys/>
       <Transport/>
       <p class="legend muted">

@@ -44,6 +44,11 @@ pub fn advice(game: Game) -> Text {
 }
 
 pub fn instruction(game: Game, trick: Trick) -> Text {
-  syllable = game.rhyme.syllables[trick.position].text
-  "{label(trick.tap)} on \"{syllable}\" (verse {trick.verse + 1}, syllable {trick.position + 1})"
+  "{key_and_syllable(game, trick)} {place(trick.verse, trick.position)}"
 }
+
+pub fn key_and_syllable(game: Game, trick: Trick) -> Text {
+  "{label(trick.tap)} on \"{game.rhyme.syllables[trick.position].text}\""
+}
+
+pub fn place(verse: Int, position: Int) -> Text { "(verse {verse + 1}, syllable {position + 1})" }
