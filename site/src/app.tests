@@ -97,6 +97,15 @@ test "the keys are in sight on a small laptop" {
   expect keys.y + keys.height <= 640.0
 }
 
+test "the tempo stays clear of Start over in a narrow window" {
+  set_time_limit(2m)
+  tab = open_tab("/")
+  for width in [340, 620, 1024] {
+    tab.resize(width, 600)
+    expect not tab.bounding_box(css(".tempo input")).overlaps(tab.bounding_box("Start over"))
+  }
+}
+
 test "nothing is told only to a mouse that hovers" {
   tab = open_tab("/")
   use_rhyme(tab, "one two")

@@ -3,7 +3,7 @@
 
 label { display: flex; align-items: center; gap: 8px; font-weight: 400; }
 .rescuing { white-space: nowrap; }
-.tempo { flex: 1; }
+.tempo { flex: 1 0 9rem; }
 .tempo input { width: 100%; min-width: 5rem; max-width: 12rem; }
 
 @media (max-width: 600px) {
