@@ -78,6 +78,7 @@ test "one reversal rescues Dev" {
   expect due_keys(tab) == ["Reverse"] and tab.texts(css("#now")) == ["now"]
   expect tab.attribute("Reverse", "aria-describedby") == "now landing-reverse"
   expect tab.attribute("Skip", "aria-describedby") == "landing-skip"
+  expect tab.texts(css(".keys [aria-live]")) == ["Reverse now"]
   tab.click("Reverse")
   expect marks(tab) == "" and due_keys(tab).is_empty()
   expect tab.texts(css(".child:has(.singing) .name")) == ["Esme"] and tab.count(css(".tricks")) == 0

@@ -29,5 +29,6 @@ strong { display: flex; align-items: center; gap: 7px; font-size: 1.2rem; }
 @media (max-width: 600px) {
   .keys { gap: 8px; }
   strong { gap: 4px; font-size: 1rem; }
+  .crown { top: 1px; left: 8px; }
   .cap { display: none; }
 }

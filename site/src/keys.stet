@@ -17,6 +17,8 @@ table letter(tap: Tap) -> shortcuts.Keys {
 live commands =
   Tap.all.map(tap => shortcuts.Command { id: tap, label: label(tap), keys: letter(tap) })
 
+live due = if play.rescue.first() == :forward { none } else { play.rescue.first() }
+
 var listener = shortcuts.Listener()
 
 // A key that's held down repeats, but it has only been tapped once.
@@ -45,6 +47,8 @@ pub view Keys() {
     <Key tap={:reverse}><Icon name={icons.undo_2}/></Key>
     <Key tap={:forward}><Icon name={icons.pointer}/></Key>
     <Key tap={:skip}><Icon name={icons.redo_dot}/></Key>
+    // A screen reader says this wherever the focus is.
+    <span class="sr-only" aria-live="polite">if @due is some(tap) { "{label(tap)} now" }</span>
   </div>
 }
 
@@ -54,7 +58,7 @@ view Key(tap: Tap, children: view()) {
   live hue = @landing.map(seat => notes.hue(play.game.note_of(seat))) else 0
   live spares_favorite =
     play.game.favorite is some(favorite) and forecast.spares(play.game.count, tap, favorite)
-  live is_due = tap != :forward and play.rescue.first() == tap
+  live is_due = @due == tap
 
   <button
     class="key plain {tap.name}"
