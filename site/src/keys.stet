@@ -48,7 +48,9 @@ pub view Keys() {
     <Key tap={:forward}><Icon name={icons.pointer}/></Key>
     <Key tap={:skip}><Icon name={icons.redo_dot}/></Key>
     // A screen reader says this wherever the focus is.
-    <span class="sr-only" aria-live="polite">if @due is some(tap) { "{label(tap)} now" }</span>
+    <span class="sr-only" aria-live="polite">
+      if @due is some(tap) { "{label(tap)} now" }
+    </span>
   </div>
 }
 
