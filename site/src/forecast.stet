@@ -90,6 +90,10 @@ fn moved(count: Count, place: Size, steps: Int) -> Int {
   if to < 0 { to + size } else if to >= size { to - size } else { to }
 }
 
+pub proof fn forward_keeps_course(count: Count) {
+  claim last_singer(count.after_tap(:forward)) == last_singer(count)
+}
+
 // The page never calls these last three. They play a count out by the real taps, so that the
 // arithmetic above can be proved to agree with it.
 fn count_plainly(edit count: Count) {

@@ -3,6 +3,7 @@
 must not panic
 
 import ./count { Count, RhymeLength, Seat, Tap, most_children, most_syllables }
+import ./forecast
 
 part proofs/rescue
 
@@ -105,6 +106,19 @@ pub proof fn rest_is_unchanged(planner: Planner, count: Count, favorite: Seat) {
 
   if not count.is_over() and spot_of(count, favorite) is some(spot) {
     spot_follows_tap(count, favorite, spot, ideal_tap(spot, count.rhyme_length))
+  }
+}
+
+// There are no tricks to list exactly when the advice says that she's on course.
+pub proof fn agrees_with_forecast(planner: Planner, count: Count, favorite: Seat) {
+  require count.rhyme_length == planner.rhyme_length
+  claim if planner.rescue(count, favorite) is some(taps) {
+    (trick_count(taps) == 0) == (forecast.last_singer(count) == favorite)
+  }
+
+  if spot_of(count, favorite) is some(spot) {
+    best_run_saves(count, favorite, spot)
+    none_on_course(count, favorite, spot)
   }
 }
 

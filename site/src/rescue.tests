@@ -1,5 +1,4 @@
 import ./count { RingSize }
-import ./forecast
 import ./helpers { Model, slow_rescue }
 
 fn rescue_of(count: Count, favorite: Seat) -> List<Tap>? {

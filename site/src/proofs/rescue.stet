@@ -89,3 +89,17 @@ proof fn no_run_beats_it(count: Count, favorite: Seat, other: [Tap]) {
     if spot_of(count, favorite) is some(spot) { spot_follows_tap(count, favorite, spot, other[0]) }
   }
 }
+
+proof fn none_on_course(count: Count, favorite: Seat, spot: Spot) {
+  require spot_of(count, favorite) == spot
+  claim (fewest(spot, count.rhyme_length) == 0) == (forecast.last_singer(count) == favorite)
+  decreases (spot.size, spot.remaining)
+
+  if spot.size > 1 {
+    spot_follows_tap(count, favorite, spot, :forward)
+    forecast.forward_keeps_course(count)
+    if spot.after(:forward, count.rhyme_length) is some(next) {
+      none_on_course(count.after_tap(:forward), favorite, next)
+    }
+  }
+}
