@@ -29,7 +29,7 @@ pub var hand_laps = resting_laps(@game)
 live rhyme_length = @game.count.rhyme_length
 live planner = Planner(@rhyme_length)
 
-// These are empty if there's no rescue.
+// These are empty if there's no rescue, which otherwise has at least one tap.
 pub live rescue = @game.favorite.map(seat => @planner.rescue(@game.count, seat) else []) else []
 pub live tricks = tricks_in(@game.count, @rescue)
 

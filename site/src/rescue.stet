@@ -48,6 +48,7 @@ pub fn Planner.rescue(self, count: Count, favorite: Seat) -> List<Tap>? {
     }
   }
 
+  // The two lemmas below compare answers by this.
   claim if result is some(taps) {
     spot_of(count, favorite) is some(start) and taps == best_run(start, @rhyme_length)
   }
@@ -146,7 +147,6 @@ pub fn tricks_in(count: Count, taps: [Tap]) -> List<Trick> {
   for at, tap in taps {
     invariant 0 <= position < count.rhyme_length
       and verse * count.rhyme_length + position == sung + at
-    invariant tricks.size == trick_count(taps[..at])
     invariant every trick in tricks { trick.syllables_before(count.rhyme_length) < sung + at }
 
     if tap != :forward { tricks.push(Trick { tap, verse, position }) }

@@ -96,6 +96,7 @@ proof fn none_on_course(count: Count, favorite: Seat, spot: Spot) {
   decreases (spot.size, spot.remaining)
 
   if spot.size > 1 {
+    // A forward tap costs nothing, and changes neither side of the claim.
     spot_follows_tap(count, favorite, spot, :forward)
     forecast.forward_keeps_course(count)
     if spot.after(:forward, count.rhyme_length) is some(next) {
