@@ -8,7 +8,7 @@ It's written in Stet, whose pages are experimental. It has been tried only in Ch
 
     stet run --watch    # serves it at http://127.0.0.1:8080, and needs Node 22.15 or later
     stet test           # checks the code and runs its tests, some of them in Chromium
-    stet test --scripts # also listens to the built page, which needs Python 3.10 or later
+    stet test --scripts # also listens to the built page and times it, which needs Python 3.10 or later
     stet prove          # proves its claims
     stet release        # writes the site to site/dist
 
@@ -105,7 +105,13 @@ These hold for every ring, every length of rhyme and any mix of taps:
   last. That holds at any moment, so it holds after any skip or reversal. There's a suggestion
   exactly when the favorite is still in.
 - A key earns a crown exactly when tapping it, and then only Forward, leaves the favorite last.
-- The tune ahead is what has been sung of this verse, and then what Forward taps will sing.
+- There's a rescue exactly when the favorite is in and the count isn't over. Tapping it leaves her
+  last. Every other run of taps that does so has more tricks, or as many and loses the tie.
+- After the rescue's first tap, the new rescue is the rest of the old one.
+- The rescue has no tricks exactly when she's on course. The tricks that are listed for a run of taps
+  are just its skips and reversals, in order, each with its verse and its number in that verse.
+- The tune ahead is what has been sung of this verse, and then what the planned taps will sing, or
+  Forward if there are none. That the switch decides which are planned is only tested.
 - Changing a name, a note or the favorite leaves the count as it was, and no child can be added or
   removed while it's under way.
 - Merging a tab's edit into what's saved changes only the rhyme, names and notes that were edited,
@@ -147,7 +153,14 @@ All five rely on Stet's experimental model of a page.
 - **That the controls call those rules, and the page shows their answers.** play.tests uses the
   keys, the ring's editor, the rhyme and the other controls of a count beside a slow model. It
   compares who is out, the flag, the crowns, the tune, and the notes that are to be sung and held.
-  app.tests presses every other control that Tab reaches, and sees that the count stays as it was.
+  It also compares the list, the marks, "now" and the taps of **Sing it for me** with a rescue that's
+  found by trying every run. app.tests presses every other control that Tab reaches, and sees that
+  the count stays as it was.
+- **That it's easy to read.** stage.tests measures the widest names, the flag and the widest bubble
+  in every size of ring, with the children at rest. cue.tests measures a phone's first screen. No
+  real screen reader has been tried.
+- **Keeping up.** site/test/tempo.py times taps with 12 children and 120 syllables. One takes about
+  10 ms on a desktop processor, where the fastest beat is 125 ms.
 - **What's heard.** site/test/listen.py records the built page in Chromium. It checks that all 25
   notes are within a fifth of a semitone, that the chord grows, holds and is released, that the last
   child sings alone, and that nothing clips. Those are rendered offline. It also listens in real
@@ -160,8 +173,9 @@ All five rely on Stet's experimental model of a page.
 ### Checked at run time
 
 A saved or linked ring is checked as it's read, and gives way to your own or the first one if it
-breaks a limit. A favorite who isn't in it is just dropped. The counting and the forecast are proved
-not to panic. Elsewhere, an index or a sum that isn't proved safe is checked as it runs, and the
+breaks a limit. A favorite who isn't in it is just dropped. The counting, the forecast and the
+rescue are proved not to panic. That the rescue's planner was made for the current rhyme is checked
+on every call. Elsewhere, an index or a sum that isn't proved safe is checked as it runs, and the
 claims are about the calls that return.
 
 ## Where the brief was silent
@@ -172,6 +186,10 @@ claims are about the calls that return.
   tapping only Forward, whichever way the hand is going.
 - In the middle of a rhyme, the suggested start is where the *next* syllable has to land. Moving the
   hand there isn't a tap, and uses no syllable.
+- The flagged child holds the flag, and their name turns its color. A long name is squeezed to fit
+  its tag, and isn't cut.
+- The next syllable and the next trick are above the keys wherever the page has one column.
+- **Save my favorite** stays as it is through **Start over** and any change of rhyme, ring or favorite.
 - The chord is silent while the tab is hidden. At the end it fades, and the last child sings alone.
 - A new rhyme or a change of who is in the ring starts a new count, as **Start over** does.
 - Changes to a ring that came in a link stay in the address. After **Back to my own ring**, the
@@ -194,12 +212,13 @@ drive the built page are in site/test.
 | Files | What they have |
 |-|-|
 | count, forecast | The rules of counting out, and the suggested start |
+| rescue, proofs/rescue | The fewest tricks that save the favorite, and why they're the fewest |
 | rhyme, notes, game | Syllables, pitches, and the ring of children |
 | own_ring | What's saved, with the rhyme and the notes that are kept |
 | play, saving, autoplay | The page's state |
 | sound, choir, synth, voice | What's heard, the port that it goes through, Web Audio, and vowels |
 | stage, figure, scenery, layout | The picture |
-| app, keys, lyrics, rhyme_editor, favorite, words, ring_editor, piano, song | The rest of the page |
+| app, keys, cue, lyrics, rhyme_editor, favorite, words, ring_editor, piano, song | The rest of the page |
 
 It uses Stet's look, icons, dialog, toasts and shortcuts. It leaves out extra/undo, since undoing a
 tap would bring back a child who is out; extra/sortable, since the children stand in a drawn ring
