@@ -12,6 +12,12 @@ It's written in Stet, whose pages are experimental. It has been tried only in Ch
     stet prove          # proves its claims
     stet release        # writes the site to site/dist
 
+## A question for the owner
+
+**Should Take back undo the tap that counts a child out?** It doesn't, because SPEC.md says that
+children who are out never rejoin the melody, and the ticket for Take back doesn't lift that rule. So
+it stops at the start of a verse, and a mistake on a verse's last syllable still needs **Start over**.
+
 ## How to play
 
 | Key | What it does |
@@ -19,6 +25,7 @@ It's written in Stet, whose pages are experimental. It has been tried only in Ch
 | **Forward** (F) | The next child sings the next syllable. |
 | **Skip** (S) | The hand hops over one child, and the one after sings. |
 | **Reverse** (R) | The hand turns round, and the child behind sings. The count stays turned. |
+| **Take back** (B) | The latest tap is undone, unless it counted a child out. |
 
 - A key that types a letter that isn't Latin taps as the key in its place on a US keyboard does.
   Where it types a Latin one, as on Dvorak, the letter decides. Typing in a field taps nothing.
@@ -38,6 +45,7 @@ It's written in Stet, whose pages are experimental. It has been tried only in Ch
 
 These must always hold:
 
+- Children who are out never rejoin the melody.
 - An edit meant for one child never lands on another.
 - No classic or tuning loses the last rhyme of your own that you used, or the notes that you last
   picked.
@@ -45,6 +53,8 @@ These must always hold:
 - From any moment at which your favorite is in, following the rescue leaves her last, and no run of
   taps does so with fewer tricks.
 - Following the rescue never changes the rest of it.
+- Once a tap has been taken back, the count goes on exactly as if that tap had never been made.
+- **Take back** never undoes a change of a name, a note or the favorite.
 
 Trying things doesn't cost you your work. One rhyme and one set of notes are kept, without asking,
 and they outlast a reload.
@@ -69,6 +79,16 @@ too, which means that they have the same id and name.
 
 The hand may be moved in the middle of a rhyme, even if that gives a child two syllables running.
 
+**Take back** undoes this verse's taps, the latest first. That syllable is next again, and the hand is
+where it was just before the tap, going the way it went then, even if you've moved it since.
+
+- When no tap can be taken back, the button is disabled and B does nothing. That's so in a new
+  count, and whenever the latest tap counted a child out.
+- It isn't a tap. Nobody sings, the chord holds, and no bubble shows until the next tap.
+- It takes back the taps of **Sing it for me** too, and pauses it.
+- Taking back the very first tap leaves a count that hasn't begun.
+- B works as F, S and R do: on any keyboard, once while it's held, and not while you type in a field.
+
 A *trick* is a Skip or a Reverse. The *rescue* is the run of taps, from now to the end of the count,
 that leaves the favorite last with the fewest tricks. It never moves the hand.
 
@@ -86,8 +106,9 @@ The page has to be easy to read:
 
 - In a ring of any size, no name covers a face, and no head covers a name.
 - It's plain whose the flag is, and no bubble hides the pointing finger.
-- At 390 by 780, the ring, the three keys, the next syllable and the next trick are in sight
-  together, also for a ring from a link.
+- A bubble can cover a neighbor's name until the next tap, and that's fine.
+- At 390 by 780, the ring, the three keys, **Take back**, the next syllable and the next trick are in
+  sight together, also for a ring from a link.
 
 ## The rules that it keeps
 
