@@ -21,6 +21,9 @@ pub table opposite(direction: Direction) -> Direction {
 // One whole time through the rhyme. `melody` has who sang each syllable.
 pub data Verse { melody: List<Seat>, out: Seat }
 
+// Where the hand is, and which way it's going. These are Count's fields of the same names.
+data Hand { direction: Direction, next: Size, is_hand_on_singer: Bool }
+
 pub type Count {
   pub readonly ring_size: RingSize,
   pub readonly rhyme_length: RhymeLength,
@@ -34,10 +37,21 @@ pub type Count {
   pub readonly next: Size = 0,
   // The hand is either on the singer before that one, or in the gap between the two.
   pub readonly is_hand_on_singer: Bool = false,
+  // The hand as it was just before each syllable of `melody`.
+  earlier_hands: List<Hand> = [],
 }
   claim 0 <= @next < @singers.size
   claim if @is_hand_on_singer {
     @melody.last() == @singers[beside(@next, opposite(@direction), @singers.size)]
+  }
+  claim @earlier_hands.size == @melody.size
+  claim every position, hand in @earlier_hands {
+    hand.next < @singers.size
+      and if hand.is_hand_on_singer {
+        position > 0
+          and @melody[position - 1]
+            == @singers[beside(hand.next, opposite(hand.direction), @singers.size)]
+      }
   }
   claim every seat in @singers { seat < @ring_size }
   claim every later in 0..@singers.size {
@@ -59,16 +73,16 @@ pub type Count {
     every earlier in 0..later { not @verses[later].melody.has(@verses[earlier].out) }
   }
   claim every method { @continues(old self) }
+  claim every method except [take_back] { @syllables_sung() >= old @syllables_sung() }
 
-// Whether this is the earlier count, or a later moment of it. Nobody has come back in, no finished
-// verse has changed, and no syllable has been given back.
+// Whether this is still the earlier count. Nobody has come back in, and no finished verse has
+// changed.
 pub spec fn Count.continues(self, earlier: Count) -> Bool {
   @ring_size == earlier.ring_size
     and @rhyme_length == earlier.rhyme_length
     and (every seat in @singers { earlier.singers.has(seat) })
     and @verses.size >= earlier.verses.size
     and @verses[..earlier.verses.size] == earlier.verses
-    and @syllables_sung() >= earlier.syllables_sung()
 }
 
 pub fn Count.new(ring_size: RingSize, rhyme_length: RhymeLength) -> Count {
@@ -141,12 +155,19 @@ pub fn Count.tap(edit self, tap: Tap) -> Seat? {
   if @is_over() { return none }
   place = @landing(tap)
   singer = @singers[place]
+  @earlier_hands.push(Hand {
+    direction: @direction,
+    next: @next,
+    is_hand_on_singer: @is_hand_on_singer,
+  })
+
   if tap == :reverse { @direction = opposite(@direction) }
   @melody.push(singer)
   @is_hand_on_singer = @melody.size < @rhyme_length
   @next = beside(place, @direction, @singers.size)
   if @melody.size == @rhyme_length {
     @verses.push(Verse { melody: replace(edit @melody, []), out: singer })
+    @earlier_hands.clear()
     _ = @singers.remove(place)
     if @next > place { @next -= 1 }
   }
@@ -164,6 +185,17 @@ pub fn Count.start_from(edit self, seat: Seat) {
   if place == @next { return }
   @next = place
   @is_hand_on_singer = false
+}
+
+// A child who is out never rejoins, so the tap that ends a verse can't be taken back.
+pub fn Count.can_take_back(self) -> Bool { not @melody.is_empty() }
+
+pub fn Count.take_back(edit self) {
+  hand = @earlier_hands.pop() else return
+  _ = @melody.pop()
+  @direction = hand.direction
+  @next = hand.next
+  @is_hand_on_singer = hand.is_hand_on_singer
 }
 
 // These two say what a count would be after a step, and leave it as it is.

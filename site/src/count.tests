@@ -41,20 +41,48 @@ test "the count can't start from a child who is out" {
   expect count.next_singer() == 1
 }
 
-type Move = tap(Tap) | start_from(Seat)
+test "a tap that's taken back leaves the count as it was, wherever the hand has been moved" {
+  var count = Count(5, 3)
+  _ = sing(edit count, List.filled(each(0, 1, 3, 4), Tap.reverse))
+  before = copy count
+  _ = count.tap(each(Tap.forward, Tap.skip, Tap.reverse))
+  count.start_from(Seat(each(0..5)))
+  count.take_back()
+  expect count == before
+}
+
+test "the tap that counts a child out can't be taken back" {
+  var count = Count(3, 2)
+  _ = sing(edit count, List.filled(each(0, 2, 4), Tap.forward))
+  before = copy count
+  count.take_back()
+  expect not before.can_take_back() and count == before
+}
+
+type Move = tap(Tap) | take_back | start_from(Seat)
 type ShortLength = Int where 1 <= it <= 7
 
 test "the count agrees with the model" (size: RingSize, length: ShortLength, moves: List<Move>) {
   var count = Count(size, length), model = Model { is_in: List.filled(size, true) }
+  var earlier = List<Model>()
   for move in moves + moves + moves {
     match move {
-      :tap(tap) => expect count.tap(tap).map(seat => Int(seat)) == model.tap(tap, length)
+      :tap(tap) => {
+        if not count.is_over() { earlier.push(model) }
+        expect count.tap(tap).map(seat => Int(seat)) == model.tap(tap, length)
+      }
+      :take_back => {
+        count.take_back()
+        if model.can_take_back(earlier) { model = earlier.remove(earlier.size - 1) }
+      }
       :start_from(seat) => {
         count.start_from(seat)
         model.start_from(seat)
       }
     }
 
+    expect count.can_take_back() == model.can_take_back(earlier)
+    expect count.syllables_sung() == model.said
     for seat in 0..size { expect count.singers.has(seat) == model.is_in[seat] }
   }
 }

@@ -57,10 +57,16 @@ pub type Game {
       and identical(@rhyme, old @rhyme)
       and @children.size == old @children.size
   }
-  // Apart from those, only a tap or a move of the hand touches the count at all.
-  claim every method except [start_over, set_rhyme, add_child, remove_child, tap, start_from] {
-    identical(@count, old @count)
-  }
+  // Apart from those, only a tap, taking one back or moving the hand touches the count at all.
+  claim every method except [
+    start_over,
+    set_rhyme,
+    add_child,
+    remove_child,
+    tap,
+    take_back,
+    start_from,
+  ] { identical(@count, old @count) }
 
 pub fn Game.first() -> Game {
   rhyme = Rhyme(classics[0].source) catch _ { panic("the classics are all rhymes") }
@@ -234,6 +240,12 @@ pub fn Game.tap(edit self, tap: Tap) -> Seat? {
   claim @count.syllables_sung() == old @count.syllables_sung() + if result is none { 0 } else { 1 }
 
   @count.tap(tap)
+}
+
+pub fn Game.take_back(edit self) {
+  claim identical(self, Game { ..old self, count: @count })
+
+  @count.take_back()
 }
 
 pub fn Game.start_from(edit self, seat: Seat) {

@@ -88,6 +88,10 @@ pub fn Model.tap(edit self, tap: Tap, rhyme_length: Int) -> Int? {
   seat
 }
 
+// `earlier` has the ring as it was just before each tap that still stands. Going back to it mustn't
+// bring anybody back in.
+pub fn Model.can_take_back(self, earlier: [Model]) -> Bool { earlier.last()?.is_in == @is_in }
+
 pub fn Model.start_from(edit self, seat: Int) {
   var ahead = copy self
   if @is_in.get(seat) == true and ahead.creep() != seat { @hand = seat * 2 - @stride }
