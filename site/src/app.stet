@@ -8,7 +8,7 @@ import ./count { Count }
 import ./cue { Cue }
 import ./favorite { Favorite }
 import ./game { Game }
-import ./keys { Keys }
+import ./keys { Keys, TakeBackButton }
 import ./lyrics { Lyrics }
 import ./own_ring { OwnRing }
 import ./play
@@ -62,6 +62,12 @@ claim never uses play.tap except [keys.hear, keys.Key, autoplay.start, autoplay.
 claim never uses Game.start_from except [play.start_from]
 claim never uses play.start_from except [favorite.MoveHandButton, ring_editor.CountFromButton]
 
+// Only Take back and its key give a syllable back.
+claim never uses Count.take_back except [Game.take_back]
+claim never uses Game.take_back except [play.take_back]
+claim never uses play.take_back except [autoplay.take_back]
+claim never uses autoplay.take_back except [keys.hear, TakeBackButton]
+
 // Each of these three claims that its singer is still in, so nobody who is out joins the melody.
 claim never uses sound.sing except [play.tap, play.set_note, sound.sing_solo]
 claim never uses Choir.sing except [sound.sing]
@@ -109,9 +115,10 @@ view Page() {
       </div>
       <Cue/>
       <Keys/>
-      <Transport/>
+      <Transport><TakeBackButton/></Transport>
       <p class="legend muted">
         "Each key sings one syllable. Skip hops over a child, and Reverse turns the count round."
+        " Take back undoes a tap, unless it counted a child out."
         if play.game.favorite is not none { " A key with a crown keeps your favorite on course." }
       </p>
     </div>

@@ -120,7 +120,8 @@ test "nothing is told only to a mouse that hovers" {
 }
 
 const counting_controls: List<Text> = [
-  "Forward", "Skip", "Reverse", "Sing it for me", "Start over", "Move the hand", "Count from here",
+  "Forward", "Skip", "Reverse", "Take back", "Sing it for me", "Start over", "Move the hand",
+  "Count from here",
 ]
 
 fn tab_stops(tab: BrowserTab) -> List<Text> {
@@ -135,7 +136,7 @@ fn tab_stops(tab: BrowserTab) -> List<Text> {
 }
 
 // No claim can say who may assign to play.game. So this finds the controls for itself, and covers
-// one that's added later, such as an Undo.
+// one that's added later.
 test "no other control brings a child back, uses a syllable or moves the hand" {
   set_time_limit(3m)
   tab = open_tab("/")

@@ -27,6 +27,10 @@ fn start_over() {
   play.start_over()
 }
 
+pub fn take_back() {
+  if play.take_back() { stop() }
+}
+
 // A tap of the player's takes the place of a beat, so the wait starts again after every syllable.
 task keep_time {
   run while @is_playing
@@ -37,8 +41,9 @@ task keep_time {
   play.tap(@next_tap)
 }
 
-pub view Transport() {
+pub view Transport(children: view()) {
   <div class="transport">
+    children()
     <PlayButton/>
     <label class="rescuing">
       <input type="checkbox" role="switch" checked={edit @is_rescuing}/>

@@ -34,7 +34,7 @@ test "they're in sight with the ring and the keys, which stay still" {
   expect tab.is_visible("Make this my own") == (address != "/")
   keys = tab.bounding_box(css(".keys"))
   for key in ["s", "f", "f", "f", "f", "f", "r"] {
-    for part in [".stage", ".keys", ".upcoming b", ".trick span", ".trick small"] {
+    for part in [".stage", ".keys", ".take-back", ".upcoming b", ".trick span", ".trick small"] {
       box = tab.bounding_box(css(part))
       expect 0.0 <= box.y and box.y + box.height <= 780.0 and 0.0 <= box.x < 390.0
     }

@@ -1,7 +1,8 @@
-// The three keys that tap out the rhyme.
+// The three keys that tap out the rhyme, and the one that takes a tap back.
 import icons { Icon }
 import unicode
 import widgets/shortcuts
+import ./autoplay
 import ./count { Tap }
 import ./forecast
 import ./notes
@@ -14,19 +15,30 @@ table letter(tap: Tap) -> shortcuts.Keys {
   :reverse => "r"
 }
 
-live commands =
-  Tap.all.map(tap => shortcuts.Command { id: tap, label: label(tap), keys: letter(tap) })
+const take_back_letter: shortcuts.Keys = "b"
+
+type Press = tap(Tap) | take_back
+
+live commands = Tap.all.map(tap => shortcuts.Command {
+  id: Press.tap(tap),
+  label: label(tap),
+  keys: letter(tap),
+}) + [shortcuts.Command { id: Press.take_back, label: "Take back", keys: take_back_letter }]
 
 live due = if play.rescue.first() == :forward { none } else { play.rescue.first() }
 
 var listener = shortcuts.Listener()
 
-// A key that's held down repeats, but it has only been tapped once.
+// A key that's held down repeats, but it has only been pressed once.
 pub fn hear(event: KeyEvent) {
-  claim play.tap.calls.size <= if event.repeat { 0 } else { 1 }
+  claim play.tap.calls.size + play.take_back.calls.size <= if event.repeat { 0 } else { 1 }
 
   if event.repeat { return }
-  if @listener.press(in_latin(event), @commands) is some(tap) { play.tap(tap) }
+  pressed = @listener.press(in_latin(event), @commands) else return
+  match pressed {
+    :tap(tap) => play.tap(tap)
+    :take_back => autoplay.take_back()
+  }
 }
 
 // A letter that isn't Latin stands for the one that a US keyboard has in its place.
@@ -52,6 +64,19 @@ pub view Keys() {
       if @due is some(tap) { "{label(tap)} now" }
     </span>
   </div>
+}
+
+pub view TakeBackButton() {
+  <button
+    class="take-back"
+    aria-label="Take back"
+    aria-keyshortcuts={take_back_letter}
+    disabled={not play.game.count.can_take_back()}
+    on.click={autoplay.take_back()}
+  >
+    <Icon name={icons.step_back}/>"Take back"
+    <span class="wide-only"><shortcuts.KeyCaps keys={take_back_letter}/></span>
+  </button>
 }
 
 // Each key has the name and the color of the child that it would land on.

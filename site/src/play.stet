@@ -25,6 +25,10 @@ pub var taps_sung = 0
 pub var selected: Seat = 0
 pub var hand_laps = resting_laps(@game)
 
+// Where the hand was drawn just before each syllable of this verse. The count can't tell, since a
+// hand in a gap may be resting there, or still pointing at the child who went out.
+var earlier_laps: List<F64> = []
+
 // The planner is slow to make, so it follows only the rhyme's length.
 live rhyme_length = @game.count.rhyme_length
 live planner = Planner(@rhyme_length)
@@ -41,13 +45,25 @@ pub fn tap(kind: Tap) {
   claim sound.sing.calls.size == if Game.tap returned some(_) { 1 } else { 0 }
   claim before sound.sing(singer, _, _) { last Game.tap returned landed and landed == singer }
 
-  syllable = @game.rhyme.syllables[@game.count.melody.size].text
+  position = @game.count.melody.size
+  syllable = @game.rhyme.syllables[position].text
   seat = @game.tap(kind) else return
   @latest = Sung { seat, syllable }
   @taps_sung += 1
   sound.sing(seat, syllable)
+  @earlier_laps.truncate(position)
+  @earlier_laps.push(@hand_laps)
   target = layout.laps_of(seat, @game.count.ring_size)
   @hand_laps = layout.swing(@hand_laps, target, @game.count.direction)
+}
+
+// Returns false if no tap can be taken back.
+pub fn take_back() -> Bool {
+  if not @game.count.can_take_back() { return false }
+  @game.take_back()
+  @hand_laps = @earlier_laps[@game.count.melody.size]
+  hush()
+  true
 }
 
 pub fn load(take loaded: Game) {
@@ -146,9 +162,13 @@ pub fn tell_apart_from(known: [Child]) {
 // It's random so that two tabs don't give out the same one, and it can't be taken for a look.
 fn new_serial() -> Int { most_children + Random.below(1_000_000_000_000_000) }
 
-fn rest_hand() {
+fn hush() {
   Choir.cut_short()
   @latest = none
+}
+
+fn rest_hand() {
+  hush()
   @hand_laps = layout.swing_shortest(@hand_laps, resting_laps(@game))
 }
 
