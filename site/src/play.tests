@@ -11,11 +11,12 @@ import ./helpers {
 
 with test_tabs, Choir = SilentChoir {}
 
-// The three keys come first.
+// The three keys and Take back come first.
 type Control =
   | forward
   | skip
   | reverse
+  | take_back
   | sing_for_me
   | save_my_favorite
   | count_from_here
@@ -46,6 +47,7 @@ type Session {
   members: List<Member>,
   length: Int,
   ring: Model,
+  earlier_rings: List<Model> = [],
   favorite: Text? = none,
   is_rescuing: Bool = false,
   // These are the seats that have sung in this count, and the notes of the whole session.
@@ -74,6 +76,14 @@ fn Session.use(edit self, control: Control, seat: Int) {
     :forward => @press("f", :forward)
     :skip => @press("s", :skip)
     :reverse => @press("r", :reverse)
+    :take_back => {
+      @tab.press("b")
+      if @ring.can_take_back(@earlier_rings) {
+        @ring = @earlier_rings.remove(@earlier_rings.size - 1)
+        _ = @sung.pop()
+        expect @tab.count(css(".bubble, .singing")) == 0
+      }
+    }
     :sing_for_me => {
       @tab.click("Sing it for me")
       if @is_over() { @begin_count() }
@@ -175,7 +185,9 @@ fn Session.press(edit self, key: Str, tap: Tap) {
 }
 
 fn Session.sing(edit self, tap: Tap) {
+  before = copy @ring
   seat = @ring.tap(tap, @length) else return
+  @earlier_rings.push(before)
   expect Choir.sing.calls.last()?.args.syllable == syllables[@sung.size % @length]
   @sung.push(seat)
   @heard.push(@members[seat].note)
@@ -183,6 +195,7 @@ fn Session.sing(edit self, tap: Tap) {
 
 fn Session.begin_count(edit self) {
   @ring = Model { is_in: List.filled(@members.size, true) }
+  @earlier_rings.clear()
   @sung.clear()
 }
 
@@ -262,6 +275,7 @@ fn Session.compare(self) {
   // The flag and the keys.
   expect @tab.texts(css(".child:has(.flag) .name")) == @names(@winning_starts())
   expect @tab.is_visible("Move the hand") == (@misplaced_start() is not none)
+  expect @tab.is_enabled("Take back") == @ring.can_take_back(@earlier_rings)
   for tap in Tap.all {
     var tapped = copy @ring
     landing = tapped.tap(tap, @length)
@@ -293,13 +307,22 @@ test "My notes changes only the notes, at each stage of a count" {
   session.use(:my_notes, 0)
 }
 
+test "Take back undoes only the tap, whichever control was used since" {
+  set_time_limit(3m)
+  var session = Session.open()
+  for _ in 0..each(0, 4) { session.press("f", :forward) }
+  session.press("r", :reverse)
+  session.use(Control.all[each(0..Control.all.size)], 1)
+  for _ in 0..2 { session.use(:take_back, 0) }
+}
+
 // A step is slow, so this plays a few long sessions, with enough taps to finish some counts.
 test "the page agrees with the model through any mix of controls" {
   set_time_limit(3m)
   var session = Session.open(), rng = random.new(each(0..6))
   if rng.below(2) == 0 { session.use(:save_my_favorite, 0) }
-  for _ in 0..60 {
-    choices = if rng.below(3) == 0 { Control.all.size } else { Tap.all.size }
+  for _ in 0..80 {
+    choices = if rng.below(3) == 0 { Control.all.size } else { Tap.all.size + 1 }
     session.use(Control.all[rng.below(choices)], rng.below(session.members.size))
   }
 }

@@ -145,6 +145,33 @@ test "Start over takes up a rhyme that came from another tab during the count"
   expect lyrics(second) == "one two"
 }
 
+test "taking back the first tap takes up another tab's changes, and keeps this one's"
+    with Choir = SilentChoir {} {
+  first = open_tab("/")
+  second = open_tab("/")
+  forward(second, 2)
+  use_rhyme(first, "one two")
+  second.type("Name", "Zoë")
+  second.click("B4")
+  second.click("Favorite Dev")
+  second.click("Take back")
+  expect lyrics(second).starts_with("Ap-")
+  second.click("Take back")
+  expect lyrics(second) == "one two" and second.is_visible("Zoë, B4")
+  expect second.texts(css(".child:has(.crown) .name")) == ["Dev"]
+}
+
+test "taking back the first tap keeps edits that aren't saved" with Choir = SilentChoir {} {
+  tab = open_tab(each("/", pips_ring))
+  tab.set_storage_full(true)
+  forward(tab, 1)
+  tab.type("Name", "Zoë")
+  tab.click("B4")
+  tab.click("Favorite Zoë")
+  tab.click("Take back")
+  expect tab.is_visible("Zoë, B4") and tab.texts(css(".child:has(.crown) .name")) == ["Zoë"]
+}
+
 type Edit = rhyme | name | note | favorite | add_child | remove_child
 
 // Each tab's edits are told apart by the child that they're made to, and by the note.
@@ -385,6 +412,16 @@ test "on yes, a ring from a link becomes my own and its count goes on" with Choi
   expect tab.address() == "/" and not tab.is_visible("Make this my own")
   expect ring_of(open_tab("/"))
     == ("one two", ["Pip sings C♯4", "Quin sings D♯4", "Rae sings F♯4"], ["Rae"])
+}
+
+test "a tap from before Make this my own can be taken back" with Choir = SilentChoir {} {
+  tab = open_tab(pips_ring)
+  forward(tab, 3)
+  make_my_own(tab)
+  tab.click("Take back")
+  expect tab.texts(css(".next .name")) == ["Rae"] and tab.is_disabled("Take back")
+  forward(tab, 1)
+  expect_three_taps_of_pips_ring(tab)
 }
 
 test "on no, nothing changes" with Choir = SilentChoir {} {
