@@ -48,11 +48,12 @@ class Page:
             )
 
     def tap_of(self, typed, place, **more):
-        """Returns the letter of the key that this press taps, going by who sings first."""
+        """Returns the letter of the key that this press works, going by who sings after Ada."""
         self.tab.run("document.querySelector('.transport > :last-child').click()")  # Start over.
+        self.press("f", "F")
         self.press(typed, place, **more)
         singer = "".join(self.texts(".child:has(.singing) .name"))
-        return {"Ada": "f", "Bo": "s", "Gia": "r", "": None}[singer]
+        return {"Bo": "f", "Cleo": "s", "Gia": "r", "": "b", "Ada": None}[singer]
 
 
 def russian_keys_sing(page):
@@ -62,19 +63,36 @@ def russian_keys_sing(page):
         assert singing == [singer], f"{typed} should have {singer} sing, and has {singing}"
 
 
+def a_russian_key_takes_back_one_tap(page):
+    for _ in range(4):
+        page.press("а", "F")
+    page.press("и", "B")
+    assert page.texts(".progress") == ["Verse 1 of 6 · 3 of 14 sung"], page.texts(".progress")
+
+
+def the_keys_work_once_take_back_is_disabled_under_the_focus(page):
+    page.press("f", "F")
+    page.tab.run("document.querySelector('.take-back').focus()")
+    page.press("b", "B")
+    assert page.texts(".take-back:disabled"), "Take back is still enabled"
+    page.press("s", "S")
+    assert page.texts(".child:has(.singing) .name") == ["Bo"], "S didn't tap"
+
+
 def a_latin_letter_decides_and_otherwise_its_place(page):
     for name, keys in (OTHER_SCRIPTS | LATIN).items():
         for typed, place in zip(keys, PLACES, strict=True):
             letter = typed if name in LATIN else place.lower()
-            expected, tapped = letter if letter in "fsr" else None, page.tap_of(typed, place)
+            expected, tapped = letter if letter in "fsrb" else None, page.tap_of(typed, place)
             assert tapped == expected, f"{typed} on {name} taps {tapped}, and not {expected}"
 
 
 def capitals_modifiers_and_repeats_do_as_on_a_us_keyboard(page):
     presses = [{"modifiers": held} for held in [0, ALT, CTRL, META, SHIFT]] + [{"autoRepeat": True}]
     for more in presses:
-        for greek, latin in ["φf", "ΦF"]:
-            assert page.tap_of(greek, "F", **more) == page.tap_of(latin, "F", **more), (greek, more)
+        for greek, latin, place in ["φfF", "ΦFF", "βbB", "ΒBB"]:
+            expected = page.tap_of(latin, place, **more)
+            assert page.tap_of(greek, place, **more) == expected, (greek, more)
 
 
 def typing_in_a_field_taps_nothing(page):
@@ -85,6 +103,14 @@ def typing_in_a_field_taps_nothing(page):
     assert not page.texts(".singing"), "somebody sang"
 
 
+def typing_in_a_field_takes_nothing_back(page):
+    page.press("f", "F")
+    page.tab.run("document.querySelector('[aria-label=Name]').select()")
+    for typed in "иβ":
+        page.press(typed, "B")
+    assert page.texts(".child:has(.singing) .name") == ["иβ"], "the tap was taken back"
+
+
 def main():
     signal.signal(signal.SIGALRM, lambda *_: sys.exit("The page didn't finish in five minutes."))
     signal.alarm(300)
@@ -92,9 +118,12 @@ def main():
     with chromium.serve(os.environ["SITE"]) as site, chromium.launch() as browser:
         for scene in [
             russian_keys_sing,
+            a_russian_key_takes_back_one_tap,
+            the_keys_work_once_take_back_is_disabled_under_the_focus,
             a_latin_letter_decides_and_otherwise_its_place,
             capitals_modifiers_and_repeats_do_as_on_a_us_keyboard,
-            typing_in_a_field_taps_nothing,  # This renames Ada, so it comes last.
+            typing_in_a_field_taps_nothing,  # These two rename Ada, so they come last.
+            typing_in_a_field_takes_nothing_back,
         ]:
             page = Page(browser, site)
             try:

@@ -155,6 +155,16 @@ def the_chord_grows_and_holds_until_it_is_released(open_page):
     return page
 
 
+def taking_back_ends_the_syllable_and_leaves_the_chord(open_page):
+    page = open_page("la la", ["C4", "F♯4", "A4", "D♯5"], seconds=10)
+    page.click("Forward", "Forward")
+    page.expect("F♯4", after=ECHO)
+    page.click("Forward", "Take back")
+    page.expect("F♯4", after=0.3)
+    page.expect("F♯4", after=ECHO)
+    return page
+
+
 def the_largest_chord_has_every_note(open_page):
     notes = list(NOTES)[6:18]
     page = open_page("la la", notes, seconds=10)
@@ -224,6 +234,7 @@ def main():
             each_key_sounds_its_child_from_their_side,
             a_syllable_cuts_short_the_one_before,
             the_chord_grows_and_holds_until_it_is_released,
+            taking_back_ends_the_syllable_and_leaves_the_chord,
             the_largest_chord_has_every_note,
             the_last_child_sings_alone_and_then_stops,
             starting_over_cuts_the_solo_short,

@@ -43,11 +43,17 @@ def main():
         costs = sorted(click_cost(tab, f".key.{key}") for key in keys)
         progress = tab.run("document.querySelector('.progress').textContent")
         assert progress == "Verse 2 of 11 · 40 of 120 sung", progress
+        for key in keys[:79]:
+            click_cost(tab, f".key.{key}")
+        slowest_back = max(click_cost(tab, ".take-back") for _ in range(119))
+        progress = tab.run("document.querySelector('.progress').textContent")
+        assert progress == "Verse 2 of 11 · 0 of 120 sung", progress
 
     # The first tap also starts the synth.
     usual, slowest = costs[len(costs) // 2], costs[-2]
     print(f"A tap takes {usual:.1f} ms, and at most {slowest:.1f}. A beat is {BEAT_MS:.0f}.")
-    return 0 if usual < BEAT_MS / 2 and slowest < BEAT_MS else 1
+    print(f"Taking one back takes at most {slowest_back:.1f} ms.")
+    return 0 if usual < BEAT_MS / 2 and max(slowest, slowest_back) < BEAT_MS else 1
 
 
 if __name__ == "__main__":
