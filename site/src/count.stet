@@ -191,6 +191,13 @@ pub fn Count.start_from(edit self, seat: Seat) {
 pub fn Count.can_take_back(self) -> Bool { not @melody.is_empty() }
 
 pub fn Count.take_back(edit self) {
+  claim @singers == old @singers and @verses == old @verses
+  claim if old @can_take_back() {
+    @syllables_sung() == old @syllables_sung() - 1 and @melody.is_prefix_of(old @melody)
+  } else {
+    identical(self, old self)
+  }
+
   hand = @earlier_hands.pop() else return
   _ = @melody.pop()
   @direction = hand.direction
@@ -198,7 +205,7 @@ pub fn Count.take_back(edit self) {
   @is_hand_on_singer = hand.is_hand_on_singer
 }
 
-// These two say what a count would be after a step, and leave it as it is.
+// These three say what a count would be after a step, and leave it as it is.
 pub fn Count.after_tap(self, tap: Tap) -> Count {
   var ahead = copy self
   _ = ahead.tap(tap)
@@ -209,6 +216,26 @@ pub fn Count.started_from(self, seat: Seat) -> Count {
   var ahead = copy self
   ahead.start_from(seat)
   ahead
+}
+
+pub fn Count.taken_back(self) -> Count {
+  var behind = copy self
+  behind.take_back()
+  behind
+}
+
+// Taking back a tap gives the very count that it was made in, so that goes on as if it had never
+// been made, and the tap before can be taken back in turn. `later` is the count after the tap and
+// any moves of the hand.
+pub proof fn take_back_undoes_tap(count: Count, tap: Tap, later: Count) {
+  require identical(later, Count {
+    ..count.after_tap(tap),
+    next: later.next,
+    is_hand_on_singer: later.is_hand_on_singer,
+  })
+
+  claim later.can_take_back() == (not count.is_over() and later.singers == count.singers)
+  claim if later.can_take_back() { identical(later.taken_back(), count) }
 }
 
 // The place in `singers` that a tap would land on.

@@ -243,7 +243,8 @@ pub fn Game.tap(edit self, tap: Tap) -> Seat? {
 }
 
 pub fn Game.take_back(edit self) {
-  claim identical(self, Game { ..old self, count: @count })
+  claim identical(self, Game { ..old self, count: (old @count).taken_back() })
+  claim @setup() == old @setup() and @count.chord() == old @count.chord()
 
   @count.take_back()
 }

@@ -59,6 +59,15 @@ pub fn tap(kind: Tap) {
 
 // Returns false if no tap can be taken back.
 pub fn take_back() -> Bool {
+  claim result == old @game.count.can_take_back()
+  claim Game.take_back.calls.size == if result { 1 } else { 0 }
+  claim if hush never called { identical(@game, old @game) }
+  claim before hush() {
+    @game.setup() == old @game.setup() and identical(@game.count, (old @game.count).taken_back())
+  }
+
+  claim sound.sing never called
+
   if not @game.count.can_take_back() { return false }
   @game.take_back()
   @hand_laps = @earlier_laps[@game.count.melody.size]
