@@ -121,7 +121,11 @@ These hold for every ring, every length of rhyme and any mix of taps:
 - Each completed rhyme removes exactly one child, the one who had its last syllable. The chord is
   exactly the children who are out.
 - A child who is out never rejoins that count, or sings in one of its later verses. Moving the hand
-  brings nobody back, and uses no syllable.
+  brings nobody back, and uses no syllable. Taking back a tap brings nobody back either, and
+  changes no finished verse.
+- A tap can be taken back exactly when it counted nobody out. Doing so gives the very count that it
+  was made in, wherever the hand has been moved since, and leaves the rhyme, the names, the notes
+  and the favorite as they are.
 - If the next syllable lands on the suggested child and every tap is Forward, the favorite is left
   last. That holds at any moment, so it holds after any skip or reversal. There's a suggestion
   exactly when the favorite is still in.
@@ -155,8 +159,8 @@ page is given, and say nothing of what it draws from them.
 - Once the page has loaded, only these can start a new count: **Start over**, **Sing it for me**
   when the count is over, a different rhyme, a child who joins or leaves, going between a friend's
   ring and your own, and another tab's change before the first tap.
-- Only the three keys and **Sing it for me** use up syllables. A press of F, S or R taps at most
-  once, and not again while it's held.
+- Only the three keys and **Sing it for me** use up syllables, and only **Take back** and its key give
+  one back. A key press makes or takes back at most one tap, and none while it's held.
 - A tap asks just the child that it lands on to sing. A child who is asked has their own note sent
   to the synth, once, unless the sound is off or the tab is hidden.
 - Apart from the chord, only a tap, trying a note and the closing solo ask anyone to sing, and none
@@ -172,16 +176,17 @@ All five rely on Stet's experimental model of a page.
 ### Only tested
 
 - **That the controls call those rules, and the page shows their answers.** play.tests uses the
-  keys, the ring's editor, the rhyme and the other controls of a count beside a slow model. It
-  compares who is out, the flag, the crowns, the tune, and the notes that are to be sung and held.
-  It also compares the list, the marks, "now" and the taps of **Sing it for me** with a rescue that's
-  found by trying every run. app.tests presses every other control that Tab reaches, and sees that
-  the count stays as it was.
+  keys, **Take back**, the ring's editor, the rhyme and the other controls of a count beside a slow
+  model. It compares who is out, the flag, the crowns, the tune, and the notes that are to be sung
+  and held. It also compares the list, the marks, "now" and the taps of **Sing it for me** with a
+  rescue that's found by trying every run. app.tests presses every other control that Tab reaches,
+  and sees that the count stays as it was. keys.tests sees that **Take back** redraws the hand, drops
+  the bubble and pauses **Sing it for me**.
 - **That it's easy to read.** stage.tests measures the widest names, the flag and the widest bubble
   in every size of ring, with the children at rest. cue.tests measures a phone's first screen. No
   real screen reader has been tried.
-- **Keeping up.** site/test/tempo.py times taps with 12 children and 120 syllables. One takes about
-  10 ms on a desktop processor, where the fastest beat is 125 ms.
+- **Keeping up.** site/test/tempo.py times taps with 12 children and 120 syllables, and taking them
+  back. One takes about 10 ms on a desktop processor, where the fastest beat is 125 ms.
 - **What's heard.** site/test/listen.py records the built page in Chromium. It checks that all 25
   notes are within a fifth of a semitone, that the chord grows, holds and is released, that the last
   child sings alone, and that nothing clips. Those are rendered offline. It also listens in real
@@ -210,6 +215,8 @@ claims are about the calls that return.
 - The flagged child holds the flag, and their name turns its color. A long name is squeezed to fit
   its tag, and isn't cut.
 - The next syllable and the next trick are above the keys wherever the page has one column.
+- **Take back** cuts short a syllable that's still sounding. If it has nothing to take back, B doesn't
+  pause **Sing it for me**.
 - **Save my favorite** stays as it is through **Start over** and any change of rhyme, ring or favorite.
 - The chord is silent while the tab is hidden. At the end it fades, and the last child sings alone.
 - A new rhyme or a change of who is in the ring starts a new count, as **Start over** does.
@@ -219,8 +226,9 @@ claims are about the calls that return.
   two. An empty field isn't set aside.
 - Any press of the piano is a pick, even of the note that the child has. With two tabs open, it
   keeps the notes of the saved ring, which has both tabs' changes.
-- Whenever its count is waiting for a first tap, a tab follows what has been changed in another. Its
-  hand stays where it was put, unless the rhyme or who is in the ring has changed.
+- Whenever its count is waiting for a first tap, a tab follows what has been changed in another, as
+  it does once that tap has been taken back. Its hand stays where it was put, unless the rhyme or
+  who is in the ring has changed.
 - If two tabs change the same thing, the later change wins. A name, a note, a crown or a removal
   for a child who has left in another tab isn't saved. The ring's editor stays with its child when
   the seats shift.
@@ -241,6 +249,7 @@ drive the built page are in site/test.
 | stage, figure, scenery, layout | The picture |
 | app, keys, cue, lyrics, rhyme_editor, favorite, words, ring_editor, piano, song | The rest of the page |
 
-It uses Stet's look, icons, dialog, toasts and shortcuts. It leaves out extra/undo, since undoing a
-tap would bring back a child who is out; extra/sortable, since the children stand in a drawn ring
-and not in a list; and tooltips, since the keys say what they do on their faces.
+It uses Stet's look, icons, dialog, toasts and shortcuts. It leaves out extra/undo, which swaps in
+a whole earlier value, and so would get round the proof that a child who is out stays out;
+extra/sortable, since the children stand in a drawn ring and not in a list; and tooltips, since the
+keys say what they do on their faces.
