@@ -123,9 +123,10 @@ These hold for every ring, every length of rhyme and any mix of taps:
 - A child who is out never rejoins that count, or sings in one of its later verses. Moving the hand
   brings nobody back, and uses no syllable. Taking back a tap brings nobody back either, and
   changes no finished verse.
-- A tap can be taken back exactly when it counted nobody out. Doing so gives the very count that it
-  was made in, wherever the hand has been moved since, and leaves the rhyme, the names, the notes
-  and the favorite as they are.
+- The latest tap can be taken back exactly when it counted nobody out. The count is then just as it
+  was before that tap, wherever the hand has been moved since, and the rhyme, the names, the notes
+  and the favorite stay as they are. But taking back the very first tap also lets in another tab's
+  changes, and the proof doesn't cover those.
 - If the next syllable lands on the suggested child and every tap is Forward, the favorite is left
   last. That holds at any moment, so it holds after any skip or reversal. There's a suggestion
   exactly when the favorite is still in.
@@ -139,20 +140,22 @@ These hold for every ring, every length of rhyme and any mix of taps:
   Forward if there are none. That the switch decides which are planned is only tested.
 - Changing a name, a note or the favorite leaves the count as it was, and no child can be added or
   removed while it's under way.
-- Merging a tab's edit into what's saved changes only the rhyme, names and notes that were edited,
-  and drops no child but one that was removed. A crown for a child who has left doesn't move the
-  favorite. Merging newcomers and other crowns is only tested, and so is that the page saves by
-  this merge.
-- The merge and **My notes** know a child by an id, which no two children in a game share. That a
+- Saving an edit replaces just the rhyme, names and notes that it changed in its own tab. Choosing
+  what that tab already shows is no change, so it isn't proved that the later of two tabs wins. No
+  child is dropped unless they were removed, and choosing a child who has left doesn't change the
+  saved favorite. Saving a new child, a removal or any other favorite is only tested.
+- Saving and **My notes** know a child by an id, which no two children in a game share. That a
   newcomer doesn't get the id of a child who has left is only tested, and rests on a random number.
-- Saving an edit of the ring leaves what's kept alone. Using a rhyme keeps it unless it's a classic,
-  and picking a note keeps the whole ring's, unless that child has left. Telling a classic or a
-  tuning from your own work is only tested, and so is that the controls make these calls.
-- Putting notes back gives each to its own child, changes nobody else, and leaves the count as it
+- Saving an edit of the ring doesn't touch what's kept for **My own** and **My notes**. Using a rhyme
+  keeps it, unless it's a classic. Picking a note keeps all the notes of the saved ring, which may
+  have another tab's, unless that child has left. Telling a classic or a tuning from your own work
+  is only tested.
+- **My notes** gives each note back to its own child, changes nobody else, and leaves the count as it
   was.
 
-In a count, a child is a seat and a rhyme is a number of syllables. The proofs stop at the answers that the
-page is given, and say nothing of what it draws from them.
+These proofs are about the rules alone, in which a child is a seat and a rhyme is a number of
+syllables. That the page uses the rules, and draws, sounds and saves their answers, is only tested,
+apart from what follows.
 
 ### Proved of the page
 
@@ -160,18 +163,22 @@ page is given, and say nothing of what it draws from them.
   when the count is over, a different rhyme, a child who joins or leaves, going between a friend's
   ring and your own, and another tab's change before the first tap.
 - Only the three keys and **Sing it for me** use up syllables, and only **Take back** and its key give
-  one back. A key press makes or takes back at most one tap, and none while it's held.
+  one back. A press of F, S, R or B makes or takes back at most one tap, and no more while it's
+  held. That the buttons act once, and which tap each key makes, are only tested.
 - A tap asks just the child that it lands on to sing. A child who is asked has their own note sent
   to the synth, once, unless the sound is off or the tab is hidden.
 - Apart from the chord, only a tap, trying a note and the closing solo ask anyone to sing, and none
-  of them asks a child who is out.
+  of them asks a child who was already out.
 - Nothing is saved while you're playing a ring that came in a link, except by **Make this my own**
-  after a yes. Noticing that it came in a link is only tested.
+  after a yes. Noticing that it came in a link is only tested. It isn't proved that nothing from the
+  link is saved once you're back in your own ring.
 
-The first two cover handlers that are added later, by listing who may call what. They let off the
-whole of the rhyme's dialog, so which of its buttons makes the call is only tested. Nor would they
-stop a new function in play.stet from swapping in another game, such as a copy that it had kept.
+The first two work by listing which controls may do what, so they also cover controls that are added
+later. The rhyme's dialog is listed as a whole, so which of its buttons starts a new count is only
+tested. The lists wouldn't stop new code in play.stet from swapping in a copy of an earlier game.
 All five rely on Stet's experimental model of a page.
+
+[REVIEWS.md](REVIEWS.md) has the bugs that were found where the proofs stop.
 
 ### Only tested
 
