@@ -29,6 +29,7 @@ pub fn outs(tab: BrowserTab) -> Text {
   tab.texts(css(".song li p")).filter_map(line => line.strip_suffix(" is out")).join(" ")
 }
 
+pub fn lyrics(tab: BrowserTab) -> Text { tab.texts(css(".word")).join(" ") }
 pub fn tune(tab: BrowserTab) -> Text { tab.texts(css(".bead")).join(" ") }
 pub fn tricks(tab: BrowserTab) -> List<Text> { tab.texts(css(".tricks li")) }
 

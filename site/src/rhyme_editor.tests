@@ -1,8 +1,8 @@
 import json
-import test_tabs { BrowserTab, open_blank_tab, open_tab }
+import test_tabs { BrowserTab, css, open_blank_tab, open_tab }
 import ./choir { Choir }
 import ./game { Game, Setup }
-import ./helpers { SilentChoir, copy_link, forward, own_rhyme, use_classic, use_rhyme }
+import ./helpers { SilentChoir, copy_link, forward, lyrics, own_rhyme, use_classic, use_rhyme }
 
 with test_tabs
 
@@ -135,4 +135,22 @@ test "the kept rhyme is the last that was used in any tab" with Choir = SilentCh
   if is_used_again { use_rhyme(counting, "one two") }
   use_classic(counting, "Ip dip")
   expect own_rhyme(counting) == if is_used_again { "one two" } else { fox }
+}
+
+test "the dialog closes when the page goes from one ring to another" {
+  tab = open_tab("/")
+  use_rhyme(tab, "my pre-cious rhyme")
+  tab.visit("/?ring={json.encode(Setup { ..Game.first().setup(), rhyme: "a friend's rhyme" })}")
+  tab.click("Back to my own ring")
+  tab.back()
+  tab.click("Change rhyme")
+  expect tab.count(css("dialog")) == 1
+  tab.forward()
+  expect tab.count(css("dialog")) == 0 and lyrics(tab) == "my pre- cious rhyme"
+  tab.click("Change rhyme")
+  expect tab.value("Your rhyme") == "my pre-cious rhyme"
+  tab.back()
+  expect tab.count(css("dialog")) == 0 and lyrics(tab) == "a friend's rhyme"
+  tab.visit("/")
+  expect lyrics(tab) == "my pre- cious rhyme" and own_rhyme(tab) == "my pre-cious rhyme"
 }

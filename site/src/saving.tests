@@ -2,11 +2,9 @@ import json
 import test_tabs { BrowserTab, css, open_blank_tab, open_tab, wait }
 import ./choir { Choir }
 import ./game { Game, Setup }
-import ./helpers { SilentChoir, copy_link, forward, own_rhyme, use_classic, use_rhyme }
+import ./helpers { SilentChoir, copy_link, forward, lyrics, own_rhyme, use_classic, use_rhyme }
 
 with test_tabs
-
-fn lyrics(tab: BrowserTab) -> Text { tab.texts(css(".word")).join(" ") }
 
 // This has the real synth, since the chord is released as the page unloads, and a page that's
 // unloading can't reach a fake.
