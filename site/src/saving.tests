@@ -1,4 +1,5 @@
 import json
+import random
 import test_tabs { BrowserTab, css, open_blank_tab, open_tab, wait }
 import ./choir { Choir }
 import ./game { Game, Setup }
@@ -307,6 +308,42 @@ test "Back and Forward go between a friend's ring and my own, and each keeps its
   tab.forward()
   expect ring_of(tab) == mine and not tab.is_visible("Back to my own ring")
   expect ring_of(open_tab("/")) == mine
+}
+
+// Uses one of the controls that are in reach. All that it types begins with `mark`.
+fn edit_at_random(tab: BrowserTab, edit rng: random.Rng, mark: Str) {
+  choice = rng.below(4)
+  if tab.count(css("dialog")) == 0 {
+    if choice == 0 { tab.type("Name", "{mark} {rng.below(9)}") } else { tab.click("Change rhyme") }
+    return
+  }
+
+  match choice {
+    0 => tab.type("Your rhyme", "{mark} {rng.below(9)}")
+    1 => tab.click(if tab.is_visible("My own") and rng.below(2) == 0 { "My own" } else { "Ip dip" })
+    else => tab.click("Use this rhyme")
+  }
+}
+
+test "no words pass between a link and what I've saved, whenever I go from one to the other" {
+  set_time_limit(3m)
+  tab = open_friends_ring()
+  tab.set_allowed(:dialogs, true)
+  tab.click("Back to my own ring")
+  use_rhyme(tab, "mine")
+  var rng = random.new(each(0..6)), is_mine = true
+  for _ in 0..40 {
+    if rng.below(3) == 0 {
+      if is_mine { tab.back() } else { tab.forward() }
+      is_mine = not is_mine
+    } else {
+      edit_at_random(tab, edit rng, if is_mine { "mine" } else { "theirs" })
+    }
+
+    stored = tab.stored(:local, "setup") else panic("my rhyme was saved")
+    expect stored.contains("mine") and not stored.contains("theirs")
+    expect tab.address().contains("ring=") != is_mine and not tab.address().contains("mine")
+  }
 }
 
 fn replace_bo_with_zoe(tab: BrowserTab) {
