@@ -49,7 +49,8 @@ These must always hold:
 - An edit meant for one child never lands on another.
 - No classic or tuning loses the last rhyme of your own that you used, or the notes that you last
   picked.
-- A ring from a link changes nothing that you've saved until you say yes to **Make this my own**.
+- Nothing from a link reaches what you've saved until you say yes to **Make this my own**, and nothing
+  that you've saved goes into a friend's link.
 - From any moment at which your favorite is in, following the rescue leaves her last, and no run of
   taps does so with fewer tricks.
 - Following the rescue never changes the rest of it.
@@ -68,6 +69,9 @@ and they outlast a reload.
   classic, and so do the notes unless they're a tuning.
 - What's kept never goes into a link, and is neither offered nor changed while you play a ring from
   a link.
+
+Whenever the page goes from one ring to another, the rhyme's dialog closes and drops its draft, as
+Cancel does.
 
 A ring from a link has **Make this my own**, which asks first. On yes, its rhyme, children and
 favorite replace your own ring, it leaves the address, and the count goes on as it was. Its rhyme
@@ -199,6 +203,9 @@ All five rely on Stet's experimental model of a page.
   child sings alone, and that nothing clips. Those are rendered offline. It also listens in real
   time to the first key press, under the browser's rule about when sound may start. Nothing tries a
   real speaker, or checks how the vowels and consonants sound.
+- **That nothing passes between a link and your own ring.** saving.tests types and crosses between
+  them at random, and looks for each one's words in the other. site/test/history.py comes back to a
+  page that the browser has kept.
 - **Other keyboards.** site/test/keyboards.py sends Chromium the key presses of eleven layouts.
 - Splitting a rhyme into syllables, the picture, the page's sentences, the tempo, what **My own**
   offers, saving and links.

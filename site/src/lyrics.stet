@@ -5,6 +5,7 @@ import ./forecast
 import ./notes
 import ./play
 import ./rhyme_editor { RhymeEditor }
+import ./saving
 import ./words
 
 // A longer rhyme is shown a page at a time, so that the words being sung are always in sight.
@@ -25,6 +26,17 @@ pub view Lyrics() {
   fn open_editor() {
     autoplay.stop()
     @is_editing = true
+  }
+
+  // A draft is for the ring that it began with. Another ring comes either into this page, or as a
+  // new page while the browser keeps this one for Back.
+  task close_editor {
+    restart on saving.is_shared
+
+    loop {
+      @is_editing = false
+      await Window.wait_for(["pagehide"])
+    }
   }
 
   <section class="card">

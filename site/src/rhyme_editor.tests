@@ -154,3 +154,23 @@ test "the dialog closes when the page goes from one ring to another" {
   tab.visit("/")
   expect lyrics(tab) == "my pre- cious rhyme" and own_rhyme(tab) == "my pre-cious rhyme"
 }
+
+test "what has been typed goes with its ring, unless I choose to stay" {
+  tab = open_tab("/?ring={json.encode(Setup { ..Game.first().setup(), rhyme: "theirs" })}")
+  tab.click("Back to my own ring")
+  tab.click("Change rhyme")
+  tab.type("Your rhyme", "set a-side")
+  tab.click("Ip dip")
+  tab.back()
+  expect tab.address() == "/" and tab.is_visible("My own")
+  tab.set_allowed(:dialogs, true)
+  tab.back()
+  expect tab.count(css("dialog")) == 0 and lyrics(tab) == "theirs" and own_rhyme(tab) is none
+}
+
+test "another tab's change to my own ring leaves the dialog open" {
+  tab = open_editor()
+  tab.type("Your rhyme", "my long work")
+  use_rhyme(open_tab("/"), fox)
+  expect tab.value("Your rhyme") == "my long work"
+}

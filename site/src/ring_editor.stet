@@ -55,9 +55,9 @@ view ChildEditor(child: Child) {
     <button class="icon ghost" aria-label="Previous child" on.click={play.select_neighbor(-1)}>
       <Icon name={icons.chevron_left}/>
     </button>
-    // If the child leaves in the middle of a name, the rest of it mustn't go to the next one.
+    // If the child or their ring leaves in the middle of a name, the rest mustn't go to another.
     <input
-      key={child.id()}
+      key={(saving.is_shared, child.id())}
       aria-label="Name"
       autocomplete="off"
       maxlength={longest_name}

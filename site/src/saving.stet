@@ -17,7 +17,7 @@ var previous: Setup? = none
 
 // Changes to a ring that came in a link go back into the address, so that a friend's link doesn't
 // replace the player's own rhyme unless she says so.
-var is_shared = linked_game() is not none
+pub var is_shared = linked_game() is not none
 
 pub live kept = if @is_shared { Kept {} } else { @saved.value.work() }
 

@@ -310,6 +310,16 @@ test "Back and Forward go between a friend's ring and my own, and each keeps its
   expect ring_of(open_tab("/")) == mine
 }
 
+test "a name that's half typed isn't finished in the other ring" {
+  tab = open_friends_ring()
+  tab.click("Back to my own ring")
+  tab.back()
+  tab.type("Name", "Zo")
+  tab.forward()
+  tab.press("e")
+  expect tab.value("Name") == "Ada"
+}
+
 // Uses one of the controls that are in reach. All that it types begins with `mark`.
 fn edit_at_random(tab: BrowserTab, edit rng: random.Rng, mark: Str) {
   choice = rng.below(4)
