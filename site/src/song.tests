@@ -1,4 +1,4 @@
-import test_tabs { css, open_tab }
+import test_tabs { BrowserTab, css, open_tab }
 import ./choir { Choir }
 import ./helpers { SilentChoir, forward, use_rhyme }
 
@@ -23,4 +23,21 @@ test "each verse has what was sung in it, over the chord as it was then" {
   expect tab.attribute(css("li:nth-child(2) polyline"), "points") == "47,60.5 133,50"
   expect tab.attribute(css("li:nth-child(2) circle.last"), "cy") == "50"
   expect tab.attribute(css("li:nth-child(2) .held"), "y1") == "78"
+}
+
+fn scroll(tab: BrowserTab, pixels: F64) { tab.scroll_by(css(".panels"), 0.0, pixels) }
+
+test "the keys don't lie over the song at the foot of the page" {
+  set_time_limit(2m)
+  tab = open_tab("/")
+  forward(tab, 45)
+  for (width, height) in [(1440, 900), (1280, 800), (1366, 650), (1920, 1080)] {
+    tab.resize(width, height)
+    scroll(tab, 5000.0)
+    song = tab.bounding_box(css(".song"))
+    expect song.y + song.height <= F64(height)
+    expect not tab.bounding_box(css(".playground")).overlaps(song)
+    expect tab.texts(css(".song li"))[..4]
+      == ["1. Gia is out", "2. Bo is out", "3. Finn is out", "4. Now singing"]
+  }
 }
