@@ -1,5 +1,5 @@
 import test_tabs { BrowserTab, css, open_tab }
-import ./helpers { SilentChoir, forward, use_rhyme }
+import ./helpers { SilentChoir, forward, open_ring, scroll, use_rhyme }
 
 with test_tabs, Choir = SilentChoir {}
 
@@ -103,6 +103,31 @@ test "the tempo stays clear of Start over in a narrow window" {
   for width in [340, 620, 1024] {
     tab.resize(width, 600)
     expect not tab.bounding_box(css(".tempo input")).overlaps(tab.bounding_box("Start over"))
+  }
+}
+
+// The last rhyme's words are so wide that its card is taller than some of these windows.
+test "however far the page is scrolled, no part lies over another, and the picture is by the rhyme" {
+  set_time_limit(3m)
+  (size, rhyme) = each((2, "la"), (12, "la ".repeat(120)), (12, "{"W".repeat(15)} ".repeat(120)))
+  tab = open_ring(size, rhyme, favorite: 1)
+  for (width, height) in [(1920, 1080), (1440, 900), (1366, 650), (961, 620), (390, 780)] {
+    tab.resize(width, height)
+    scroll(tab, -9000.0)
+    loop {
+      parts = tab.bounding_boxes(css(".masthead, .playground > *, .card"))
+      for i, part in parts { expect parts[..i].all(other => not other.overlaps(part)) }
+
+      lines = tab.bounding_boxes(css(".card .line"))
+      (last_line, picture) = (lines[lines.size - 1], tab.bounding_box(css(".stage")))
+      if width > 960 and last_line.y >= F64(height) / 2.0 {
+        expect 0.0 <= picture.y and picture.y + picture.height <= F64(height)
+      }
+
+      song = tab.bounding_box(css(".song"))
+      scroll(tab, 300.0)
+      if tab.bounding_box(css(".song")) == song { break }
+    }
   }
 }
 

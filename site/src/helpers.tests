@@ -1,6 +1,8 @@
-import test_tabs { BrowserTab, css }
+import json
+import test_tabs { BrowserTab, css, open_tab }
 import ./choir { Choir, Voice }
-import ./count { Tap }
+import ./count { Seat, Tap }
+import ./game { Game, Setup }
 import ./notes
 
 pub data SilentChoir {}
@@ -22,6 +24,15 @@ pub fn chord() -> Text {
 
 pub fn forward(tab: BrowserTab, times: Int) {
   for _ in 0..times { tab.press("f") }
+}
+
+pub fn scroll(tab: BrowserTab, pixels: F64) { tab.scroll_by(css("html"), 0.0, pixels) }
+
+// Opens the first ring with `size` children, by a link.
+pub fn open_ring(size: Int, rhyme: Str, favorite: Seat? = none) -> BrowserTab {
+  var game = Game.first()
+  for serial in 100..105 { game.add_child(serial) }
+  open_tab("/?ring={json.encode(Setup { rhyme, children: game.children[..size], favorite })}")
 }
 
 // The children who have gone out, in order.

@@ -1,6 +1,6 @@
-import test_tabs { BrowserTab, css, open_tab }
+import test_tabs { css, open_tab }
 import ./choir { Choir }
-import ./helpers { SilentChoir, forward, use_rhyme }
+import ./helpers { SilentChoir, forward, scroll, use_rhyme }
 
 with test_tabs, Choir = SilentChoir {}
 
@@ -24,8 +24,6 @@ test "each verse has what was sung in it, over the chord as it was then" {
   expect tab.attribute(css("li:nth-child(2) circle.last"), "cy") == "50"
   expect tab.attribute(css("li:nth-child(2) .held"), "y1") == "78"
 }
-
-fn scroll(tab: BrowserTab, pixels: F64) { tab.scroll_by(css(".panels"), 0.0, pixels) }
 
 test "the keys don't lie over the song at the foot of the page" {
   set_time_limit(2m)
