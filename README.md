@@ -111,6 +111,8 @@ The page has to be easy to read:
 - In a ring of any size, no name covers a face, and no head covers a name.
 - It's plain whose the flag is, and no bubble hides the pointing finger.
 - A bubble can cover a neighbor's name until the next tap, and that's fine.
+- However far you scroll, nothing lies over **The song so far**. Where the page has two columns, the
+  picture stays in sight beside a long rhyme.
 - At 390 by 780, the ring, the three keys, **Take back**, the next syllable and the next trick are in
   sight together, also for a ring from a link.
 
@@ -194,8 +196,9 @@ All five rely on Stet's experimental model of a page.
   and sees that the count stays as it was. keys.tests sees that **Take back** redraws the hand, drops
   the bubble and pauses **Sing it for me**.
 - **That it's easy to read.** stage.tests measures the widest names, the flag and the widest bubble
-  in every size of ring, with the children at rest. cue.tests measures a phone's first screen. No
-  real screen reader has been tried.
+  in every size of ring, with the children at rest. cue.tests measures a phone's first screen.
+  app.tests scrolls the page in five windows, and sees that no part lies over another. No real screen
+  reader has been tried.
 - **Keeping up.** site/test/tempo.py times taps with 12 children and 120 syllables, and taking them
   back. One takes about 10 ms on a desktop processor, where the fastest beat is 125 ms.
 - **What's heard.** site/test/listen.py records the built page in Chromium. It checks that all 25

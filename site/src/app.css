@@ -1,11 +1,15 @@
 /* The picture is as large as it can be while its keys still fit in the window. */
 main {
   --picture: clamp(480px, (100dvh - 230px) * 1.23, 960px);
-  display: grid; grid-template-columns: minmax(0, var(--picture)) minmax(430px, 1fr); gap: 12px 20px;
-  align-items: start; max-width: calc(var(--picture) + 560px); margin: 0 auto; padding: 12px 24px 40px;
+  max-width: calc(var(--picture) + 560px); margin: 0 auto; padding: 12px 24px 40px;
 }
 
-.masthead { grid-column: 1 / -1; display: flex; flex-wrap: wrap; align-items: center; gap: 0 16px; }
+.board {
+  display: grid; grid-template-columns: minmax(0, var(--picture)) minmax(430px, 1fr); gap: 12px 20px;
+  align-items: start; margin: 12px 0;
+}
+
+.masthead { display: flex; flex-wrap: wrap; align-items: center; gap: 0 16px; }
 .masthead h1, .masthead p { margin: 0; }
 .tools { display: flex; flex-wrap: wrap; gap: 6px; margin-left: auto; }
 
@@ -19,13 +23,14 @@ main {
   font: 600 1.15rem var(--font-heading); white-space: nowrap; pointer-events: none;
 }
 
-/* A long rhyme pushes the piano down the page, and the picture follows it. */
+/* A long rhyme pushes the piano down the page, and the picture follows it to the board's foot. */
 @media (min-width: 961px) and (min-height: 620px) {
   .playground { position: sticky; top: 12px; }
 }
 
 @media (max-width: 960px) {
-  main { grid-template-columns: minmax(0, 1fr); max-width: 720px; }
+  main { max-width: 720px; }
+  .board { grid-template-columns: minmax(0, 1fr); }
   .masthead p { display: none; }
 }
 

@@ -108,24 +108,26 @@ view Page() {
         </button>
       </div>
     </header>
-    <div class="playground">
-      <div class="scene">
-        <Stage/>
-        <p class="news" role="status">{words.news(play.game)}</p>
+    <div class="board">
+      <div class="playground">
+        <div class="scene">
+          <Stage/>
+          <p class="news" role="status">{words.news(play.game)}</p>
+        </div>
+        <Cue/>
+        <Keys/>
+        <Transport><TakeBackButton/></Transport>
+        <p class="legend muted">
+          "Each key sings one syllable. Skip hops over a child, and Reverse turns the count round."
+          " Take back undoes a tap, unless it counted a child out."
+          if play.game.favorite is not none { " A key with a crown keeps your favorite on course." }
+        </p>
       </div>
-      <Cue/>
-      <Keys/>
-      <Transport><TakeBackButton/></Transport>
-      <p class="legend muted">
-        "Each key sings one syllable. Skip hops over a child, and Reverse turns the count round."
-        " Take back undoes a tap, unless it counted a child out."
-        if play.game.favorite is not none { " A key with a crown keeps your favorite on course." }
-      </p>
-    </div>
-    <div class="panels">
-      <Lyrics/>
-      <Favorite/>
-      <RingEditor/>
+      <div class="panels">
+        <Lyrics/>
+        <Favorite/>
+        <RingEditor/>
+      </div>
     </div>
     <Song/>
     <dialog.ConfirmDialog/>

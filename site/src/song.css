@@ -1,5 +1,3 @@
-.song { grid-column: 1 / -1; }
-
 ol {
   display: grid; grid-template-columns: repeat(auto-fill, minmax(min(170px, 40%), 1fr)); gap: 10px;
   margin: 0; padding: 0; list-style: none;
