@@ -1,5 +1,5 @@
 import json
-import test_tabs { BrowserTab, css, open_blank_tab, open_tab }
+import test_tabs { BrowserTab, css, open_blank_tab, open_tab, wait }
 import ./choir { Choir }
 import ./game { Game }
 import ./helpers { SilentChoir, chord, copy_link, forward, melody, use_rhyme }
@@ -195,4 +195,39 @@ test "My notes undoes a tuning that its own tab hasn't taken up" {
   other.click("Lullaby")
   counting.click("My notes")
   expect shirts(counting) == "C4 E4 B5 A4 C5 E5 D5" and shirts(other) == shirts(counting)
+}
+
+// Clicks again and again on the spot where the button is at first.
+fn click_in_place(tab: BrowserTab, button: Str, times: Int) {
+  tab.hover(button)
+  box = tab.bounding_box(button)
+  for _ in 0..times {
+    tab.pointer_down()
+    tab.pointer_up()
+    wait(1s)
+    now = tab.bounding_box(button)
+    expect (now.x - box.x).abs() < 1.0 and (now.y - box.y).abs() < 1.0
+  }
+}
+
+test "a second click on Remove removes a second child, and keeps my notes" {
+  set_time_limit(2m)
+  tab = open_tab("/")
+  tab.resize(1440, 900)
+  for control in ["Cleo, G4", "A5", "Lullaby", "Favorite Bo", "Ada, D4"] { tab.click(control) }
+  click_in_place(tab, "Remove", 2)
+  tab.click("My notes")
+  expect names(tab) == "Cleo Dev Esme Finn Gia" and shirts(tab) == "A5 A4 C5 E5 D5"
+}
+
+test "clicks on one spot fill the ring, and clicks on another empty it" {
+  set_time_limit(2m)
+  tab = open_tab("/")
+  (width, height) = each((1440, 900), (390, 780))
+  tab.resize(width, height)
+  tab.click("Favorite Gia")
+  click_in_place(tab, "Add a child", 5)
+  expect tab.count(css(".child")) == 12
+  click_in_place(tab, "Remove", 10)
+  expect names(tab) == "Ada Bo"
 }
