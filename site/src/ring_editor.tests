@@ -2,7 +2,8 @@ import json
 import test_tabs { BrowserTab, css, open_blank_tab, open_tab, wait }
 import ./choir { Choir }
 import ./game { Game }
-import ./helpers { SilentChoir, chord, copy_link, forward, melody, use_rhyme }
+import ./helpers { SilentChoir, chord, copy_link, forward, melody, open_ring, scroll, use_rhyme }
+import ./count { Seat }
 
 with test_tabs, Choir = SilentChoir {}
 
@@ -198,13 +199,13 @@ test "My notes undoes a tuning that its own tab hasn't taken up" {
 }
 
 // Clicks again and again on the spot where the button is at first.
-fn click_in_place(tab: BrowserTab, button: Str, times: Int) {
+fn click_in_place(tab: BrowserTab, button: Str, times: Int, pause: Duration = 1s) {
   tab.hover(button)
   box = tab.bounding_box(button)
   for _ in 0..times {
     tab.pointer_down()
     tab.pointer_up()
-    wait(1s)
+    wait(pause)
     now = tab.bounding_box(button)
     expect (now.x - box.x).abs() < 1.0 and (now.y - box.y).abs() < 1.0
   }
@@ -230,4 +231,26 @@ test "clicks on one spot fill the ring, and clicks on another empty it" {
   expect tab.count(css(".child")) == 12
   click_in_place(tab, "Remove", 10)
   expect names(tab) == "Ada Bo"
+}
+
+// What's above the buttons changes with the ring: the faces, the advice, the tricks, the help about
+// crowns, and the rhyme's page after a finished count. So does the song, which is the page's foot.
+test "the buttons stay still in every size of ring, at the page's top and at its foot" {
+  set_time_limit(3m)
+  (width, height) = each((1440, 900), (390, 780))
+  (rhyme, favorite, taps) = each<(Str, Seat?, Int)>(
+    ("one two three", none, 33),
+    ("la", 0, 0),
+    ("one\ntwo\nthree\nfour\nfive", 5, 55),
+  )
+  tab = open_ring(12, rhyme, favorite: favorite)
+  tab.resize(width, height)
+  tab.set_reduced_motion(true)
+  forward(tab, taps)
+  scroll(tab, each(-9000.0, 9000.0))
+  click_in_place(tab, "Remove", 10, pause: 20ms)
+  tab.click(css(".face:first-child"))
+  click_in_place(tab, "Add a child", 10, pause: 20ms)
+  expect tab.count(css(".child")) == 12
+  click_in_place(tab, "Count from here", 1, pause: 20ms)
 }
