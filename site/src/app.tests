@@ -118,7 +118,7 @@ test "however far the page is scrolled, no part lies over another, and the pictu
       parts = tab.bounding_boxes(css(".masthead, .playground > *, .card"))
       for i, part in parts { expect parts[..i].all(other => not other.overlaps(part)) }
 
-      lines = tab.bounding_boxes(css(".card .line"))
+      lines = tab.bounding_boxes(css(".line:has(.syllable)"))
       (last_line, picture) = (lines[lines.size - 1], tab.bounding_box(css(".stage")))
       if width > 960 and last_line.y >= F64(height) / 2.0 {
         expect 0.0 <= picture.y and picture.y + picture.height <= F64(height)
