@@ -81,6 +81,9 @@ and notes then count as your own, as in a ring that was saved before. On no, not
 earlier rhyme. If it has a tuning, **My notes** still has the notes of any child who was in your ring
 too, which means that they have the same id and name.
 
+**Add a child** and **Remove** stay under the pointer from one click to the next, in any size of ring,
+with or without a favorite, and on a phone too.
+
 The hand may be moved in the middle of a rhyme, even if that gives a child two syllables running.
 
 **Take back** undoes this verse's taps, the latest first. That syllable is next again, and the hand is
@@ -199,6 +202,8 @@ All five rely on Stet's experimental model of a page.
   in every size of ring, with the children at rest. cue.tests measures a phone's first screen.
   app.tests scrolls the page in five windows, and sees that no part lies over another. No real screen
   reader has been tried.
+- **That the ring's buttons stay still.** ring_editor.tests clicks on one spot, from 12 children to 2
+  and back, on a desktop and a phone.
 - **Keeping up.** site/test/tempo.py times taps with 12 children and 120 syllables, and taking them
   back. One takes about 10 ms on a desktop processor, where the fastest beat is 125 ms.
 - **What's heard.** site/test/listen.py records the built page in Chromium. It checks that all 25
@@ -232,6 +237,9 @@ claims are about the calls that return.
 - The flagged child holds the flag, and their name turns its color. A long name is squeezed to fit
   its tag, and isn't cut.
 - The next syllable and the next trick are above the keys wherever the page has one column.
+- **Count from here** stays under the pointer, as **Add a child** and **Remove** do. The page scrolls to
+  keep them there. Where it can't, it leaves a gap above their card until the next tap, or at its foot
+  until you scroll up.
 - **Take back** cuts short a syllable that's still sounding. If it has nothing to take back, B doesn't
   pause **Sing it for me**.
 - **Save my favorite** stays as it is through **Start over** and any change of rhyme, ring or favorite.
@@ -264,6 +272,7 @@ drive the built page are in site/test.
 | play, saving, autoplay | The page's state |
 | sound, choir, synth, voice | What's heard, the port that it goes through, Web Audio, and vowels |
 | stage, figure, scenery, layout | The picture |
+| steady | Keeping the ring's editor under the pointer |
 | app, keys, cue, lyrics, rhyme_editor, favorite, words, ring_editor, piano, song | The rest of the page |
 
 It uses Stet's look, icons, dialog, toasts and shortcuts. It leaves out extra/undo, which swaps in

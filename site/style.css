@@ -5,6 +5,9 @@
 :root {
   --radius: 12px;
   --font-heading: "Iowan Old Style", Palatino, Georgia, "Liberation Serif", serif;
+
+  /* A scroll bar that comes or goes mustn't move a button from under the pointer. */
+  scrollbar-gutter: stable;
 }
 
 .card { display: grid; gap: 8px; margin: 0; padding: 12px 16px 14px; border-radius: 18px; }

@@ -18,6 +18,7 @@ import ./saving { Sharing }
 import ./song { Song }
 import ./sound
 import ./stage { Stage }
+import ./steady
 import ./synth { Synth }
 import ./words
 
@@ -91,7 +92,7 @@ claim never uses OwnRing.pick_note except [ring_editor.pick_note]
 claim never uses ring_editor.pick_note except [ring_editor.ChildEditor]
 
 view Page() {
-  <main on.keydown={keys.hear(event)}>
+  <main style.min-height="calc(100dvh + {steady.room_to_scroll}px)" on.keydown={keys.hear(event)}>
     <header class="masthead">
       <h1>"Counting Rhyme Keys"</h1>
       <p class="muted">"A song that changes each time someone is counted out"</p>

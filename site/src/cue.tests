@@ -1,6 +1,6 @@
 import test_tabs { css, open_tab }
 import ./choir { Choir }
-import ./helpers { SilentChoir, copy_link, forward, use_rhyme }
+import ./helpers { SilentChoir, copy_link, forward, scroll, use_rhyme }
 
 with test_tabs, Choir = SilentChoir {}
 
@@ -31,6 +31,7 @@ test "they're in sight with the ring and the keys, which stay still" {
   address = each("/", copy_link(tab))
   tab.resize(390, 780)
   tab.visit(address)
+  scroll(tab, -9000.0)
   expect tab.is_visible("Make this my own") == (address != "/")
   keys = tab.bounding_box(css(".keys"))
   for key in ["s", "f", "f", "f", "f", "f", "r"] {

@@ -5,6 +5,7 @@ import ./notes { Note, Tuning }
 import ./piano { Piano }
 import ./play
 import ./saving
+import ./steady
 
 fn pick_note(note: Note) {
   play.set_note(note)
@@ -17,7 +18,7 @@ fn restore_notes() {
 }
 
 pub view RingEditor() {
-  <section class="card" id="ring-editor" tabindex="-1">
+  <section class="card" id="ring-editor" tabindex="-1" style.margin-top="{steady.room_above}px">
     <header>
       <h2>"Give each child a note"</h2>
       <AddButton/>
@@ -76,13 +77,27 @@ view ChildEditor(child: Child) {
 }
 
 view AddButton() {
-  <button class="small" disabled={not play.game.can_add()} on.click={play.add_child()}>
+  <button
+    class="small"
+    disabled={not play.game.can_add()}
+    on.click={
+      steady.hold_editor()
+      play.add_child()
+    }
+  >
     <Icon name={icons.plus}/>"Add a child"
   </button>
 }
 
 view RemoveButton() {
-  <button class="small" disabled={not play.game.can_remove()} on.click={play.remove_child()}>
+  <button
+    class="small"
+    disabled={not play.game.can_remove()}
+    on.click={
+      steady.hold_editor()
+      play.remove_child()
+    }
+  >
     "Remove"
   </button>
 }
@@ -90,7 +105,14 @@ view RemoveButton() {
 view CountFromButton() {
   live can_start = play.game.count.singers.has(play.selected) and not play.game.count.is_over()
 
-  <button class="small" disabled={not @can_start} on.click={play.start_from(play.selected)}>
+  <button
+    class="small"
+    disabled={not @can_start}
+    on.click={
+      steady.hold_editor()
+      play.start_from(play.selected)
+    }
+  >
     "Count from here"
   </button>
 }

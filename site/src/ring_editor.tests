@@ -2,7 +2,9 @@ import json
 import test_tabs { BrowserTab, css, open_blank_tab, open_tab, wait }
 import ./choir { Choir }
 import ./game { Game }
-import ./helpers { SilentChoir, chord, copy_link, forward, melody, open_ring, scroll, use_rhyme }
+import ./helpers {
+  SilentChoir, chord, copy_link, forward, lyrics, melody, open_ring, scroll, use_rhyme,
+}
 import ./count { Seat }
 
 with test_tabs, Choir = SilentChoir {}
@@ -253,4 +255,36 @@ test "the buttons stay still in every size of ring, at the page's top and at its
   click_in_place(tab, "Add a child", 10, pause: 20ms)
   expect tab.count(css(".child")) == 12
   click_in_place(tab, "Count from here", 1, pause: 20ms)
+}
+
+test "Add a child stays still while it lets in another tab's longer rhyme" {
+  set_time_limit(2m)
+  tab = open_tab("/")
+  use_rhyme(tab, "la")
+  forward(tab, 6)
+  use_rhyme(open_tab("/"), "one\ntwo\nthree")
+  click_in_place(tab, "Add a child", 1)
+  expect lyrics(tab) == "one two three"
+}
+
+fn foot_of(tab: BrowserTab, selector: Str) -> F64 {
+  box = tab.bounding_box(css(selector))
+  box.y + box.height
+}
+
+test "the room that kept a button still is given back" {
+  set_time_limit(2m)
+  tab = open_ring(12, "one two")
+  click_in_place(tab, "Remove", 5, pause: 20ms)
+  expect tab.bounding_box(css("#ring-editor")).y - foot_of(tab, ".card:has(.faces)") > 12.0
+  forward(tab, 1)
+  expect tab.bounding_box(css("#ring-editor")).y - foot_of(tab, ".card:has(.faces)") == 12.0
+
+  tab.click("Start over")
+  click_in_place(tab, "Add a child", 5, pause: 20ms)
+  scroll(tab, 9000.0)
+  click_in_place(tab, "Remove", 10, pause: 20ms)
+  expect foot_of(tab, "main") - foot_of(tab, ".song") > 40.0
+  scroll(tab, -9000.0)
+  expect foot_of(tab, "main") - foot_of(tab, ".song") == 40.0
 }
