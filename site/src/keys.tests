@@ -1,4 +1,4 @@
-import test_tabs { BrowserTab, css, open_tab, wait }
+import test_tabs { BrowserTab, css, open_blank_tab, open_tab, wait }
 import ./choir { Choir }
 import ./helpers { SilentChoir, chord, due_keys, forward, melody, outs, tricks, use_classic }
 
@@ -164,4 +164,49 @@ test "B works once while it's held, not in a field, and not in a new count" {
   expect tab.is_enabled("Take back")
   use_classic(tab, "Ip dip")
   expect tab.is_disabled("Take back")
+}
+
+fn open_phone() -> BrowserTab {
+  tab = open_blank_tab()
+  tab.add_touch_screen()
+  tab.resize(390, 780)
+  tab.visit("/")
+  tab
+}
+
+test "two thumbs that overlap both tap, a long touch taps once, and a swipe doesn't" {
+  set_time_limit(2m)
+  tab = open_phone()
+  keys = tab.bounding_box(css(".keys"))
+  tab.finger_down("Forward", 50.0, 40.0)
+  tab.finger_down("Skip", 50.0, 40.0, finger: 2)
+  wait(20ms)
+  tab.finger_up()
+  tab.finger_up(finger: 2)
+  expect melody() == "C4 G4" and progress(tab) == "Verse 1 of 6 · 2 of 14 sung"
+  tab.finger_down("Forward", 50.0, 40.0)
+  wait(1s)
+  tab.finger_up()
+  expect melody() == "C4 G4 A4" and progress(tab) == "Verse 1 of 6 · 3 of 14 sung"
+  tab.finger_down("Forward", 50.0, 40.0)
+  tab.finger_move("Forward", 50.0, -160.0)
+  tab.finger_up()
+  expect tab.bounding_box(css(".keys")).y < keys.y
+  expect melody() == "C4 G4 A4" and progress(tab) == "Verse 1 of 6 · 3 of 14 sung"
+}
+
+test "a click on the top edge of a key is one tap, and so is Enter" {
+  set_time_limit(2m)
+  tab = open_tab("/")
+  tab.resize(1440, 900)
+  for key in ["Forward", "Skip", "Reverse"] {
+    tab.point_at(key, tab.bounding_box(key).width / 2.0, 2.0)
+    tab.pointer_down()
+    wait(100ms)
+    tab.pointer_up()
+  }
+
+  expect melody() == "C4 G4 E4" and progress(tab) == "Verse 1 of 6 · 3 of 14 sung"
+  tab.press_in("Forward", "enter")
+  expect melody() == "C4 G4 E4 C4" and progress(tab) == "Verse 1 of 6 · 4 of 14 sung"
 }
