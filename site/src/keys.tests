@@ -1,6 +1,9 @@
+import random
 import test_tabs { BrowserTab, css, open_blank_tab, open_tab, wait }
 import ./choir { Choir }
-import ./helpers { SilentChoir, chord, due_keys, forward, melody, outs, tricks, use_classic }
+import ./helpers {
+  Model, SilentChoir, chord, due_keys, forward, melody, outs, scroll, tricks, use_classic,
+}
 
 with test_tabs, Choir = SilentChoir {}
 
@@ -209,4 +212,79 @@ test "a click on the top edge of a key is one tap, and so is Enter" {
   expect melody() == "C4 G4 E4" and progress(tab) == "Verse 1 of 6 · 3 of 14 sung"
   tab.press_in("Forward", "enter")
   expect melody() == "C4 G4 E4 C4" and progress(tab) == "Verse 1 of 6 · 4 of 14 sung"
+}
+
+const first_notes: List<Text> = ["C4", "E4", "G4", "A4", "C5", "E5", "D5"]
+
+// The favorite brings crowns and "now", which come and go under the fingers.
+test "each press is one tap of its own key, in any mix of fingers, mouse and keyboard" {
+  set_time_limit(3m)
+  tab = open_phone()
+  tab.click("Favorite Gia")
+  scroll(tab, -9000.0)
+  wait(1s)
+  var rng = random.new(each(0..3)), ring = Model { is_in: List.filled(7, true) }
+  var fingers = Map<Int, Tap>(), expected = List<Text>()
+  for _ in 0..60 {
+    (tap, finger) = (Tap.all[rng.below(3)], 1 + rng.below(3))
+    (x, y) = (12.0 + F64(rng.below(80)), 8.0 + F64(rng.below(60)))
+    var pressed: Tap? = tap
+    if fingers.swap_remove(finger) is some(held) {
+      tab.finger_up(finger: finger)
+      pressed = held
+    } else if rng.below(8) == 0 and not fingers.is_empty() {
+      tab.cancel_touch()
+      fingers.clear()
+      pressed = none
+    } else {
+      match rng.below(6) {
+        0 if fingers.is_empty() => tab.click(label(tap))
+        1 => tab.press_in(label(tap), if rng.below(2) == 0 { "enter" } else { "space" })
+        2 if fingers.is_empty() => tab.tap(label(tap))
+        else => {
+          tab.finger_down(label(tap), x, y, finger: finger)
+          fingers[finger] = tap
+          pressed = none
+        }
+      }
+    }
+
+    if pressed is some(key) and ring.tap(key, 14) is some(seat) { expected.push(first_notes[seat]) }
+    expect melody() == expected.join(" ")
+  }
+}
+
+test "a click is one tap wherever it lands on a key, and however soon after the last" {
+  set_time_limit(3m)
+  tab = open_tab("/")
+  tab.click("Favorite Gia")
+  key = each("Reverse", "Forward", "Skip")
+  (width, height) = (tab.bounding_box(key).width, tab.bounding_box(key).height)
+  var spots: List<(F64, F64)> = [(width / 2.0, height - 1.0), (6.0, 6.0), (width - 6.0, 6.0)]
+  spots += [(1.0, height / 2.0), (width - 1.0, height / 2.0), (width / 2.0, 1.0)]
+
+  // Reverse is due, and its "now" stands out above it.
+  if key == "Reverse" { spots.insert(0, (width / 2.0, -11.0)) }
+  for i, (x, y) in spots {
+    tab.point_at(key, x, y)
+    for _ in 0..if i == spots.size - 1 { 3 } else { 1 } {
+      sung = Choir.sing.calls.size
+      tab.pointer_down()
+      wait(100ms)
+      tab.pointer_up()
+      expect Choir.sing.calls.size == sung + 1
+    }
+
+    wait(100ms)
+  }
+}
+
+test "Enter or Space on a key is one tap, however long it's held" {
+  tab = open_tab("/")
+  key = each("enter", "space")
+  tab.focus("Forward")
+  tab.key_down(key)
+  for _ in 0..3 { tab.key_repeat(key) }
+  tab.key_up(key)
+  expect melody() == "C4"
 }
