@@ -46,6 +46,8 @@ it stops at the start of a verse, and a mistake on a verse's last syllable still
 These must always hold:
 
 - Children who are out never rejoin the melody.
+- Each press of **Forward**, **Skip** or **Reverse** is exactly one tap, by mouse, touch or keyboard,
+  however long it's held. Scrolling the page never taps.
 - An edit meant for one child never lands on another.
 - No classic or tuning loses the last rhyme of your own that you used, or the notes that you last
   picked.
@@ -214,6 +216,9 @@ All five rely on Stet's experimental model of a page.
 - **That nothing passes between a link and your own ring.** saving.tests types and crosses between
   them at random, and looks for each one's words in the other. site/test/history.py comes back to a
   page that the browser has kept.
+- **That a press is one tap.** keys.tests mixes three fingers, the mouse and the keyboard at random,
+  and clicks round each key's edges. site/test/touches.py holds, swipes and stops a gliding page in
+  real time. Touch is emulated, and no real phone has been tried.
 - **Other keyboards.** site/test/keyboards.py sends Chromium the key presses of eleven layouts.
 - Splitting a rhyme into syllables, the picture, the page's sentences, the tempo, what **My own**
   offers, saving and links.
@@ -230,6 +235,8 @@ claims are about the calls that return.
 
 - A space, any dash or a middle dot parts two syllables. Other punctuation doesn't.
 - All three keys are taps, so each sings a syllable.
+- A finger taps as it lifts, so two that overlap sing in the order that they lift. One that swipes, or
+  that stops a page that's still gliding, taps nothing.
 - A reversal lasts until the next one, even into later verses. "Plain forward counting" means
   tapping only Forward, whichever way the hand is going.
 - In the middle of a rhyme, the suggested start is where the *next* syllable has to land. Moving the

@@ -13,6 +13,12 @@
 .key:active { translate: 0 5px; box-shadow: 0 1px 0 oklch(0.64 0.12 var(--hue)); }
 .key:disabled { color: var(--muted-foreground); background: var(--muted); box-shadow: none; }
 
+/* This takes the presses. It stays put while the key sinks, and while crowns and "now" come and go. */
+.key::before { content: ""; position: absolute; inset: 0; transition: translate 0.06s; }
+.key:active::before { translate: 0 -5px; }
+.key:has(.now)::before { top: -12px; }
+.key > * { pointer-events: none; }
+
 strong { display: flex; align-items: center; gap: 7px; font-size: 1.2rem; }
 .landing { max-width: 100%; overflow: hidden; text-overflow: ellipsis; white-space: nowrap; }
 .crown { position: absolute; top: 7px; left: 10px; }

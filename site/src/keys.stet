@@ -1,4 +1,5 @@
 // The three keys that tap out the rhyme, and the one that takes a tap back.
+import browser
 import icons { Icon }
 import unicode
 import widgets/shortcuts
@@ -28,6 +29,20 @@ live commands = Tap.all.map(tap => shortcuts.Command {
 live due = if play.rescue.first() == :forward { none } else { play.rescue.first() }
 
 var listener = shortcuts.Listener()
+
+// A page glides on after a swipe, and a finger that lands then is only stopping it.
+task watch_scrolling {
+  loop {
+    await Window.wait_for(["scroll"])
+    let_page_settle()
+  }
+}
+
+action let_page_settle() {
+  restart if running
+
+  await sleep(100ms)
+}
 
 // A key that's held down repeats, but it has only been pressed once.
 pub fn hear(event: KeyEvent) {
@@ -87,6 +102,17 @@ view Key(tap: Tap, children: view()) {
     play.game.favorite is some(favorite) and forecast.spares(play.game.count, tap, favorite)
   live is_due = @due == tap
 
+  // A browser sends no click for touches that overlap, or on a phone for a long one. So a finger
+  // taps as it lifts, and its click is called off. One that scrolls the page gets no pointerup.
+  var is_touched = false
+
+  fn lift_finger() {
+    play.tap(tap)
+
+    // The click would have taken the focus out of a name's field.
+    if document.active_element?.as<HTMLElement>() is some(focused) { focused.blur() }
+  }
+
   <button
     class="key plain {tap.name}"
     style.--hue={@hue}
@@ -95,6 +121,10 @@ view Key(tap: Tap, children: view()) {
     aria-describedby={if @is_due { "now landing-{tap.name}" } else { "landing-{tap.name}" }}
     disabled={@landing is none}
     on.click={play.tap(tap)}
+    on.pointerdown={@is_touched = event.touch and not let_page_settle.running}
+    on.pointerup={if event.touch and @is_touched { lift_finger() }}
+    on.touchend={if @is_touched { event.prevent_default() }}
+    on.contextmenu={if @is_touched { event.prevent_default() }}
   >
     <strong>children() {label(tap)}</strong>
     <span class="landing" id="landing-{tap.name}">

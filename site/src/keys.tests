@@ -288,3 +288,11 @@ test "Enter or Space on a key is one tap, however long it's held" {
   tab.key_up(key)
   expect melody() == "C4"
 }
+
+test "a finger on a key takes the focus out of a name, so that the letters tap again" {
+  tab = open_tab("/")
+  tab.type("Name", "Zoe")
+  tab.tap("Forward")
+  tab.press("s")
+  expect melody() == "C4 G4" and tab.value("Name") == "Zoe"
+}
