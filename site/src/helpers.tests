@@ -41,6 +41,7 @@ pub fn outs(tab: BrowserTab) -> Text {
 }
 
 pub fn lyrics(tab: BrowserTab) -> Text { tab.texts(css(".word")).join(" ") }
+pub fn shirts(tab: BrowserTab) -> Text { tab.texts(css(".child .note")).join(" ") }
 pub fn tune(tab: BrowserTab) -> Text { tab.texts(css(".bead")).join(" ") }
 pub fn tricks(tab: BrowserTab) -> List<Text> { tab.texts(css(".tricks li")) }
 

@@ -3,14 +3,13 @@ import test_tabs { BrowserTab, css, open_blank_tab, open_tab, wait }
 import ./choir { Choir }
 import ./game { Game }
 import ./helpers {
-  SilentChoir, chord, copy_link, forward, lyrics, melody, open_ring, scroll, use_rhyme,
+  SilentChoir, chord, copy_link, forward, lyrics, melody, open_ring, scroll, shirts, use_rhyme,
 }
 import ./count { Seat }
 
 with test_tabs, Choir = SilentChoir {}
 
 fn names(tab: BrowserTab) -> Text { tab.texts(css(".child .name")).join(" ") }
-fn shirts(tab: BrowserTab) -> Text { tab.texts(css(".child .note")).join(" ") }
 
 test "a child sings the note that they're given" {
   tab = open_tab("/")

@@ -3,7 +3,9 @@ import random
 import test_tabs { BrowserTab, css, open_blank_tab, open_tab, wait }
 import ./choir { Choir }
 import ./game { Game, Setup }
-import ./helpers { SilentChoir, copy_link, forward, lyrics, own_rhyme, use_classic, use_rhyme }
+import ./helpers {
+  SilentChoir, copy_link, forward, lyrics, own_rhyme, shirts, use_classic, use_rhyme,
+}
 
 with test_tabs
 
@@ -548,4 +550,31 @@ test "Sing it for me goes on through Make this my own" with Choir = SilentChoir 
   make_my_own(tab)
   wait(2s)
   expect tab.texts(css(".news")) == ["Rae is left singing!"]
+}
+
+test "the later tuning wins whole, and another tab's name stays" with Choir = SilentChoir {} {
+  first = open_tab("/")
+  forward(first, 1)
+  second = open_tab("/")
+  second.click("Lullaby")
+  second.click("Bo, A4")
+  second.type("Name", "Ben")
+  first.click("Do re mi")
+  first.click("Take back")
+  for tab in [first, second, open_tab("/")] {
+    expect shirts(tab) == "C4 D4 E4 F4 G4 A4 B4" and tab.texts(css(".child .name"))[1] == "Ben"
+  }
+}
+
+test "a rhyme that's used again wins, and the count goes on" with Choir = SilentChoir {} {
+  first = open_tab("/")
+  forward(first, 1)
+  second = open_tab("/")
+  use_rhyme(second, "tab two rhyme")
+  use_classic(first, "Apples, peaches")
+  expect first.texts(css(".progress")) == ["Verse 1 of 6 · 1 of 14 sung"]
+  first.click("Start over")
+  for tab in [first, second] {
+    expect lyrics(tab).starts_with("Ap- ples,") and own_rhyme(tab) == "tab two rhyme"
+  }
 }
