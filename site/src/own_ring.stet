@@ -45,7 +45,7 @@ pub fn OwnRing.set_setup(edit self, setup: Setup) {
 }
 
 pub fn OwnRing.keep_rhyme(edit self, used: Str) {
-  claim @setup() == old @setup()
+  claim @setup() == Setup { ..old @setup(), rhyme: used }
   claim @work() == if is_classic(used) { old @work() } else { Kept { ..old @work(), rhyme: used } }
 
   @kept = @work().with_rhyme(used)

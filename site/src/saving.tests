@@ -578,3 +578,85 @@ test "a rhyme that's used again wins, and the count goes on" with Choir = Silent
     expect lyrics(tab).starts_with("Ap- ples,") and own_rhyme(tab) == "tab two rhyme"
   }
 }
+
+data Shown { rhyme: Text, names: List<Text>, notes: List<Text>, crowned: List<Text> }
+
+fn shown_in(tab: BrowserTab) -> Shown {
+  Shown {
+    rhyme: lyrics(tab),
+    names: tab.texts(css(".child .name")),
+    notes: tab.texts(css(".child .note")),
+    crowned: tab.texts(css(".child:has(.crown) .name")),
+  }
+}
+
+// There's little to choose from, so a tab often chooses what it already shows. A third tab only
+// watches what's saved.
+test "of two tabs' choices the later is saved whole, and all else stays"
+    with Choir = SilentChoir {} {
+  set_time_limit(5m)
+  watcher = open_small_ring()
+  use_rhyme(watcher, "one two")
+  tabs = [open_tab("/"), open_tab("/")]
+  var rng = random.new(each(0..4)), expected = shown_in(watcher), crowned_seat: Int? = 0
+  for _ in 0..40 {
+    (tab, seat, is_first) = (tabs[rng.below(2)], rng.below(2), rng.below(2) == 0)
+    for counting in tabs {
+      if counting.is_enabled("Add a child") { counting.press_in("Sound", "f") }
+    }
+
+    before = shown_in(tab)
+    tab.press_in("{before.names[seat]}, {before.notes[seat]}", "enter")
+    match rng.below(7) {
+      0 => {
+        expected.rhyme = if is_first { "one two" } else { "three four" }
+        use_rhyme(tab, expected.rhyme)
+      }
+      1 => {
+        expected.names[seat] = if is_first { "{seat}" } else { "{seat + 2}" }
+        tab.type("Name", expected.names[seat])
+      }
+      2 => {
+        expected.notes[seat] = if is_first { "C4" } else { "D4" }
+        tab.click(expected.notes[seat])
+      }
+      3 => {
+        tab.click(if is_first { "Do re mi" } else { "Lullaby" })
+        expected.notes = shown_in(tab).notes
+      }
+      4 => if tab.is_visible("My notes") {
+        tab.click("My notes")
+        expected.notes = shown_in(tab).notes
+      }
+      5 => {
+        tab.click("Favorite {before.names[seat]}")
+        crowned_seat = if shown_in(tab).crowned.is_empty() { none } else { seat }
+      }
+      else => tab.click("Start over")
+    }
+
+    expected.crowned = if crowned_seat is some(at) { [expected.names[at]] } else { [] }
+    expect shown_in(watcher) == expected
+  }
+}
+
+test "a choice wins again, though its tab still shows it" with Choir = SilentChoir {} {
+  set_time_limit(2m)
+  kind = each("rhyme", "name", "note", "tuning")
+  tab = open_small_ring()
+  choose(tab, kind, is_first: true)
+  chosen = shown_in(tab)
+  leave_behind(tab, each(false, true), other => choose(other, kind, is_first: false))
+  expect shown_in(open_tab("/")) != chosen
+  choose(tab, kind, is_first: true)
+  expect shown_in(open_tab("/")) == chosen
+}
+
+fn choose(tab: BrowserTab, kind: Str, is_first: Bool = true) {
+  match kind {
+    "rhyme" => use_rhyme(tab, if is_first { "one two" } else { "three four" })
+    "name" => tab.type("Name", if is_first { "Z" } else { "P" })
+    "note" => tab.click(if is_first { "B4" } else { "B5" })
+    else => tab.click(if is_first { "Do re mi" } else { "Lullaby" })
+  }
+}
