@@ -53,6 +53,8 @@ These must always hold:
   picked.
 - Nothing from a link reaches what you've saved until you say yes to **Make this my own**, and nothing
   that you've saved goes into a friend's link.
+- Of two tabs' choices of the same thing, the later one is saved whole, even where it's what that tab
+  already showed. Whatever you didn't choose there stays as the other tab left it.
 - From any moment at which your favorite is in, following the rescue leaves her last, and no run of
   taps does so with fewer tricks.
 - Following the rescue never changes the rest of it.
@@ -151,10 +153,11 @@ These hold for every ring, every length of rhyme and any mix of taps:
   Forward if there are none. That the switch decides which are planned is only tested.
 - Changing a name, a note or the favorite leaves the count as it was, and no child can be added or
   removed while it's under way.
-- Saving an edit replaces just the rhyme, names and notes that it changed in its own tab. Choosing
-  what that tab already shows is no change, so it isn't proved that the later of two tabs wins. No
-  child is dropped unless they were removed, and choosing a child who has left doesn't change the
-  saved favorite. Saving a new child, a removal or any other favorite is only tested.
+- Saving a rhyme, a name, a note or a tuning's notes replaces just that in the saved ring, whatever
+  was there. That each control saves the right choice is only tested.
+- Saving what has changed in a tab replaces no other rhyme, name or note. No child is dropped unless
+  they were removed, and choosing a child who has left doesn't change the saved favorite. Saving a
+  new child, a removal or any other favorite is only tested.
 - Saving and **My notes** know a child by an id, which no two children in a game share. That a
   newcomer doesn't get the id of a child who has left is only tested, and rests on a random number.
 - Saving an edit of the ring doesn't touch what's kept for **My own** and **My notes**. Using a rhyme
@@ -204,6 +207,8 @@ All five rely on Stet's experimental model of a page.
   in every size of ring, with the children at rest. cue.tests measures a phone's first screen.
   app.tests scrolls the page in five windows, and sees that no part lies over another. No real screen
   reader has been tried.
+- **That the later of two tabs wins.** saving.tests makes choices at random in two tabs that are both
+  counting, and watches what's saved from a third.
 - **That the ring's buttons stay still.** ring_editor.tests clicks on one spot, from 12 children to 2
   and back, on a desktop and a phone.
 - **Keeping up.** site/test/tempo.py times taps with 12 children and 120 syllables, and taking them
@@ -261,9 +266,10 @@ claims are about the calls that return.
 - Whenever its count is waiting for a first tap, a tab follows what has been changed in another, as
   it does once that tap has been taken back. Its hand stays where it was put, unless the rhyme or
   who is in the ring has changed.
-- If two tabs change the same thing, the later change wins. A name, a note, a crown or a removal
-  for a child who has left in another tab isn't saved. The ring's editor stays with its child when
-  the seats shift.
+- A tuning is saved as the notes that its own tab shows, each for its own child. So a child who has
+  joined in another tab keeps their note, as with **My notes**.
+- A name, a note, a crown or a removal for a child who has left in another tab isn't saved. The
+  ring's editor stays with its child when the seats shift.
 
 ## The code
 

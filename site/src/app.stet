@@ -80,13 +80,21 @@ claim never uses Storage.set except [saving.keep_as_own, saving.adopt]
 claim never uses saving.keep_as_own except [
   saving.save,
   saving.keep_rhyme,
+  saving.keep_name_of,
+  saving.keep_tuning_of,
   saving.keep_note_of,
   saving.restore_notes,
 ]
 
 claim before saving.adopt() { dialog.confirm returned true }
 
-// Otherwise, only the rhyme's dialog and the piano replace what's kept.
+// A name or a note is chosen only where it's also saved, even if it changes nothing in this tab.
+claim never uses play.rename except [ring_editor.rename]
+claim never uses play.retune except [ring_editor.retune]
+claim never uses play.set_note except [ring_editor.pick_note]
+claim never uses play.restore_notes except [ring_editor.restore_notes]
+
+// Apart from Make this my own, only the rhyme's dialog and the piano replace what's kept.
 claim never uses OwnRing.keep_rhyme except [rhyme_editor.RhymeEditor]
 claim never uses OwnRing.pick_note except [ring_editor.pick_note]
 claim never uses ring_editor.pick_note except [ring_editor.ChildEditor]

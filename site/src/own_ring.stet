@@ -44,11 +44,41 @@ pub fn OwnRing.set_setup(edit self, setup: Setup) {
   self = OwnRing(setup, @work())
 }
 
+// This and the next three save a choice whole, whatever another tab has saved before it.
 pub fn OwnRing.keep_rhyme(edit self, used: Str) {
   claim @setup() == Setup { ..old @setup(), rhyme: used }
   claim @work() == if is_classic(used) { old @work() } else { Kept { ..old @work(), rhyme: used } }
 
   @kept = @work().with_rhyme(used)
+  @rhyme = used
+}
+
+pub fn OwnRing.rename(edit self, id: Int, name: Str) {
+  claim @rhyme == old @rhyme and @favorite == old @favorite and @work() == old @work()
+  claim @children.size == old @children.size
+  claim every seat, child in old @children {
+    @children[seat] == if child.id() == id { Child { ..child, name } } else { child }
+  }
+
+  children = @children.map(child => if child.id() == id { Child { ..child, name } } else { child })
+  @set_setup(Setup { ..@setup(), children })
+}
+
+// A child who isn't one of `tuned` has joined in another tab, and keeps their note.
+pub fn OwnRing.tune_as(edit self, tuned: [Child]) {
+  claim @rhyme == old @rhyme and @favorite == old @favorite and @work() == old @work()
+  claim @children.size == old @children.size
+  claim every seat, child in old @children {
+    if tuned.any(other => other.id() == child.id()) {
+      any other in tuned {
+        other.id() == child.id() and @children[seat] == Child { ..child, note: other.note }
+      }
+    } else {
+      @children[seat] == child
+    }
+  }
+
+  @set_setup(Setup { ..@setup(), children: with_notes(@children, notes_of(tuned)) })
 }
 
 // Gives one child a note, and keeps the whole ring's. It does nothing if that child has left.

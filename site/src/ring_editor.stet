@@ -7,14 +7,25 @@ import ./play
 import ./saving
 import ./steady
 
+fn rename(name: Str) {
+  play.rename(name)
+  saving.keep_name_of(play.game.children[play.selected])
+}
+
 fn pick_note(note: Note) {
   play.set_note(note)
   saving.keep_note_of(play.game.children[play.selected])
 }
 
+fn retune(tuning: Tuning) {
+  play.retune(tuning)
+  saving.keep_tuning_of(play.game.children)
+}
+
+// Saving comes first, since it may find that another tab has kept newer notes.
 fn restore_notes() {
-  play.restore_notes(saving.kept.notes)
   saving.restore_notes()
+  play.restore_notes(saving.kept.notes)
 }
 
 pub view RingEditor() {
@@ -30,7 +41,7 @@ pub view RingEditor() {
         <button
           class="small ghost"
           aria-pressed={are_tuned_to(play.game.children, tuning)}
-          on.click={play.retune(tuning)}
+          on.click={retune(tuning)}
         >
           {tuning.label}
         </button>
@@ -64,7 +75,7 @@ view ChildEditor(child: Child) {
       maxlength={longest_name}
       placeholder={child.label()}
       value={child.name}
-      on.input={play.rename(value)}
+      on.input={rename(value)}
       on.keydown.enter={Window.focus("ring-editor")}
     />
     <button class="icon ghost" aria-label="Next child" on.click={play.select_neighbor(1)}>

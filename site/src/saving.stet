@@ -77,18 +77,26 @@ fn keep_edits(before: Setup, after: Setup) {
   keep_as_own(newest => newest.set_setup(newest.setup().with_changes(before, after)))
 }
 
+// The save task sees only what has changed in this tab. A choice of what it already shows has to
+// win over another tab's too, so each of these is saved as it's made.
 pub fn keep_rhyme(used: Text) {
   if not @is_shared { keep_as_own(newest => newest.keep_rhyme(used)) }
 }
 
-// A tuning changes notes too, so the save task can't tell that one was picked.
+pub fn keep_name_of(child: Child) {
+  if not @is_shared { keep_as_own(newest => newest.rename(child.id(), child.name)) }
+}
+
+pub fn keep_tuning_of(children: List<Child>) {
+  if not @is_shared { keep_as_own(newest => newest.tune_as(children)) }
+}
+
 pub fn keep_note_of(child: Child) {
   if not @is_shared {
     keep_as_own(newest => newest.pick_note(child.id(), child.note))
   }
 }
 
-// The save task would leave out a note that only another tab's tuning had changed.
 pub fn restore_notes() {
   if not @is_shared { keep_as_own(newest => newest.restore_notes()) }
 }

@@ -660,3 +660,27 @@ fn choose(tab: BrowserTab, kind: Str, is_first: Bool = true) {
     else => tab.click(if is_first { "Do re mi" } else { "Lullaby" })
   }
 }
+
+test "a later tuning gives each child the note that its tab showed, and a newcomer keeps theirs"
+    with Choir = SilentChoir {} {
+  set_time_limit(2m)
+  tab = open_small_ring()
+  leave_behind(tab, false, other => {
+    other.click("Lullaby")
+    make_edit(other, :remove_child, "Bo", "B4")
+    make_edit(other, :add_child, "Dev", "B5")
+  })
+
+  tab.click("Do re mi")
+  tab.click("Start over")
+  expect shown_in(tab).names == ["Ada", "Cleo", "Dev", "Pal B5"] and shirts(tab) == "C4 E4 F4 B5"
+}
+
+test "My notes in a frozen tab gives the newest of them whole" with Choir = SilentChoir {} {
+  tab = open_small_ring()
+  tab.click("B5")
+  tab.click("Lullaby")
+  leave_behind(tab, true, other => make_edit(other, :note, "Bo", "C6"))
+  tab.click("My notes")
+  expect shirts(tab) == "D4 C6 F4 C5" and shirts(open_tab("/")) == shirts(tab)
+}
