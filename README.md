@@ -12,12 +12,6 @@ It's written in Stet, whose pages are experimental. It has been tried only in Ch
     stet prove          # proves its claims
     stet release        # writes the site to site/dist
 
-## A question for the owner
-
-**Should Take back undo the tap that counts a child out?** It doesn't, because SPEC.md says that
-children who are out never rejoin the melody, and the ticket for Take back doesn't lift that rule. So
-it stops at the start of a verse, and a mistake on a verse's last syllable still needs **Start over**.
-
 ## How to play
 
 | Key | What it does |
@@ -45,12 +39,13 @@ it stops at the start of a verse, and a mistake on a verse's last syllable still
 
 These must always hold:
 
-- Children who are out never rejoin the melody.
+- Children who are out never rejoin the melody. So **Take back** never undoes the tap that counts a
+  child out.
 - Each press of **Forward**, **Skip** or **Reverse** is exactly one tap, by mouse, touch or keyboard,
   however long it's held. Scrolling the page never taps.
 - An edit meant for one child never lands on another.
-- No classic or tuning loses the last rhyme of your own that you used, or the notes that you last
-  picked.
+- In your own ring, no classic or tuning loses the last rhyme of your own that you used, or the notes
+  that you last picked.
 - Nothing from a link reaches what you've saved until you say yes to **Make this my own**, and nothing
   that you've saved goes into a friend's link.
 - Of two tabs' choices of the same thing, the later one is saved whole, even where it's what that tab
@@ -123,6 +118,17 @@ The page has to be easy to read:
 - At 390 by 780, the ring, the three keys, **Take back**, the next syllable and the next trick are in
   sight together, also for a ring from a link.
 
+## Known limits
+
+- A name has 12 characters at most.
+- The promise about classics and tunings is for your own ring, and not for a link's. There, a classic
+  loses a rhyme that you've typed, and a tuning loses the notes that you've picked.
+- Syllables run from left to right in any script.
+- Sideways phones, and ones 320 wide, aren't fitted.
+- The Japanese middle dot (・ or ･) doesn't part syllables.
+- The banner can hide the top child's bubble.
+- High contrast loses the next syllable's mark and the favorite's name.
+
 ## The rules that it keeps
 
 ### Proved of the game
@@ -192,7 +198,8 @@ later. The rhyme's dialog is listed as a whole, so which of its buttons starts a
 tested. The lists wouldn't stop new code in play.stet from swapping in a copy of an earlier game.
 All five rely on Stet's experimental model of a page.
 
-[REVIEWS.md](REVIEWS.md) has the bugs that were found where the proofs stop.
+[REVIEWS.md](REVIEWS.md) is a record of what was found where the proofs stop. What still stands is
+under Known limits.
 
 ### Only tested
 
@@ -238,7 +245,7 @@ claims are about the calls that return.
 
 ## Where the brief was silent
 
-- A space, any dash or a middle dot parts two syllables. Other punctuation doesn't.
+- A space, any dash or a Latin middle dot (·) parts two syllables. Other punctuation doesn't.
 - All three keys are taps, so each sings a syllable.
 - A finger taps as it lifts, so two that overlap sing in the order that they lift. One that swipes, or
   that stops a page that's still gliding, taps nothing.
@@ -246,8 +253,8 @@ claims are about the calls that return.
   tapping only Forward, whichever way the hand is going.
 - In the middle of a rhyme, the suggested start is where the *next* syllable has to land. Moving the
   hand there isn't a tap, and uses no syllable.
-- The flagged child holds the flag, and their name turns its color. A long name is squeezed to fit
-  its tag, and isn't cut.
+- The flagged child holds the flag, and their name turns its color. A wide name is squeezed to fit
+  its tag.
 - The next syllable and the next trick are above the keys wherever the page has one column.
 - **Count from here** stays under the pointer, as **Add a child** and **Remove** do. The page scrolls to
   keep them there. Where it can't, it leaves a gap above their card until the next tap, or at its foot

@@ -1,5 +1,9 @@
 # Reviews
 
+The owner has answered every question below, and for each the page stays as it is. Three of the bugs
+are known limits in README.md: the Japanese middle dot, the banner and high contrast. The rest are
+fixed.
+
 ## 2027-01-09, of 82899cd
 
 I played the built page in Chromium. In 45 rings of 2 to 12 children, 4,050 random steps (the three
@@ -47,9 +51,6 @@ Each begins in a new browser.
 
 README.md names each of these, and each could hurt a player.
 
-- **Should Take back undo the tap that counts a child out?** Make Gia the favorite, and tap Forward 13
-  times, so that Skip says "now". Tap Forward by mistake. Gia is out, Take back is disabled, and only
-  Start over is left. That's the slip that the ticket describes, but SPEC.md says that nobody rejoins.
 - **Should B pause Sing it for me even when it takes nothing back?** Pressed just after a child goes
   out, it does nothing, and the song goes on.
 - **Should a pick keep the notes that its own tab shows?** In tab A, give Ada A5 and Bo B5, and tap
