@@ -1,5 +1,5 @@
-// Keeps the ring's editor under the pointer while its buttons resize the rest of the page. Scrolling
-// does most of that, and blank room makes up for where the page is too short to scroll.
+// Keeps the ring's editor under the pointer while its buttons resize the rest of the page.
+// Scrolling does most of that, and blank room makes up for where the page is too short to scroll.
 import browser
 import page
 import ./play
@@ -8,7 +8,9 @@ import ./play
 pub var room_above = 0.0
 pub var room_to_scroll = 0.0
 
-fn editor_top() -> F64 { page.rect("#ring-editor")?.y else panic("the editor is always drawn") }
+fn editor_top() -> F64 {
+  page.rect("#ring-editor")?.y else panic("the editor is always drawn")
+}
 
 // Call this in the handler that makes the change, before the page is redrawn.
 pub action hold_editor() {
