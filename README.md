@@ -113,8 +113,8 @@ The page has to be easy to read:
 - In a ring of any size, no name covers a face, and no head covers a name.
 - It's plain whose the flag is, and no bubble hides the pointing finger.
 - A bubble can cover a neighbor's name until the next tap, and that's fine.
-- However far you scroll, nothing lies over **The song so far**. Where the page has two columns, the
-  picture stays in sight beside a long rhyme.
+- However far you scroll, nothing lies over **The song so far**. In a window of at least 961 by
+  620, the picture stays in sight beside a long rhyme.
 - At 390 by 780, the ring, the three keys, **Take back**, the next syllable and the next trick are in
   sight together, also for a ring from a link.
 

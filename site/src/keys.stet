@@ -32,6 +32,8 @@ var listener = shortcuts.Listener()
 
 // A page glides on after a swipe, and a finger that lands then is only stopping it.
 task watch_scrolling {
+  // Waiting for the first swipe spares most tests from needing Chromium.
+  await Window.wait_for(["pointercancel"])
   loop {
     await Window.wait_for(["scroll"])
     let_page_settle()

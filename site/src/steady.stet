@@ -26,7 +26,7 @@ pub action hold_editor() {
   window.scroll_to(window.scroll_x, @room_to_scroll)
 }
 
-// The buttons are disabled once a count is under way.
+// A tap resizes the cards above the editor anyway.
 task give_back_room_above {
   restart on play.taps_sung
 
