@@ -5,9 +5,11 @@
 :root {
   --radius: 12px;
   --font-heading: "Iowan Old Style", Palatino, Georgia, "Liberation Serif", serif;
+}
 
-  /* A scroll bar that comes or goes mustn't move a button from under the pointer. */
-  scrollbar-gutter: stable;
+/* A scroll bar that comes or goes mustn't move a button. A narrower page always has one. */
+@media (min-width: 601px) {
+  :root { scrollbar-gutter: stable; }
 }
 
 .card { display: grid; gap: 8px; margin: 0; padding: 12px 16px 14px; border-radius: 18px; }
