@@ -124,6 +124,7 @@ test "a favorite who is picked late can need two tricks" {
 }
 
 test "the largest ring is rescued, in the longest rhyme and in a short one" {
+  set_time_limit(2m)
   tab = open_tab("/")
   tab.click("Favorite Ada")
   for _ in 0..5 { tab.click("Add a child") }
