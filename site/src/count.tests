@@ -1,4 +1,4 @@
-import ./helpers { Model }
+import ./slow_model { Model }
 
 fn sing(edit count: Count, taps: [Tap]) -> List<Int> {
   var sung = List<Int>()

@@ -2,8 +2,9 @@ import random
 import test_tabs { BrowserTab, css, open_blank_tab, open_tab, wait }
 import ./choir { Choir }
 import ./helpers {
-  Model, SilentChoir, chord, due_keys, forward, melody, outs, scroll, tricks, use_classic,
+  SilentChoir, chord, due_keys, forward, melody, outs, scroll, tricks, use_classic,
 }
+import ./slow_model { Model }
 
 with test_tabs, Choir = SilentChoir {}
 

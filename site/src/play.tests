@@ -5,9 +5,8 @@ import random
 import test_tabs { BrowserTab, css, open_blank_tab }
 import ./choir { Choir }
 import ./game { Setup }
-import ./helpers {
-  Model, SilentChoir, chord, due_keys, marks, melody, slow_rescue, tricks, use_rhyme,
-}
+import ./helpers { SilentChoir, chord, due_keys, marks, melody, tricks, use_rhyme }
+import ./slow_model { Model, slow_rescue }
 
 with test_tabs, Choir = SilentChoir {}
 

@@ -1,5 +1,5 @@
 import ./count { RingSize }
-import ./helpers { Model, slow_rescue }
+import ./slow_model { Model, slow_rescue }
 
 fn rescue_of(count: Count, favorite: Seat) -> List<Tap>? {
   Planner(count.rhyme_length).rescue(count, favorite)
