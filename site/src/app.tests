@@ -1,16 +1,19 @@
 import test_tabs { BrowserTab, css, open_tab }
-import ./helpers { SilentChoir, forward, open_ring, scroll, use_rhyme }
+import ./helpers {
+  SilentChoir, forward, landings, link_to, names, news, next_up, progress, scroll, singer, sitting,
+  stock_ring, use_rhyme,
+}
 
 with test_tabs, Choir = SilentChoir {}
 
 test "the child who gets the last syllable sits out" {
   tab = open_tab("/")
-  expect tab.texts(css(".child .name")) == ["Ada", "Bo", "Cleo", "Dev", "Esme", "Finn", "Gia"]
+  expect names(tab) == "Ada Bo Cleo Dev Esme Finn Gia"
   for _ in 0..13 { tab.click("Forward") }
   expect tab.texts(css(".bubble")) == ["day"] and tab.count(css(".child.out")) == 0
   tab.click("Forward")
-  expect tab.texts(css(".bubble")) == ["comes."] and tab.texts(css(".out .name")) == ["Gia"]
-  expect tab.texts(css(".news")) == ["Gia is out, and holds D5."]
+  expect tab.texts(css(".bubble")) == ["comes."] and sitting(tab) == "Gia"
+  expect news(tab) == "Gia is out, and holds D5."
   tab.click("Start over")
   expect tab.count(css(".child.out")) == 0 and tab.count(css(".bubble")) == 0
 }
@@ -18,14 +21,14 @@ test "the child who gets the last syllable sits out" {
 test "each key lands on the child that it names" {
   tab = open_tab("/")
   tab.click("Forward")
-  expect tab.texts(css(".landing")) == ["to Gia", "to Bo", "to Cleo"]
+  expect landings(tab) == ["to Gia", "to Bo", "to Cleo"]
   tab.click("Skip")
-  expect tab.texts(css(".child:has(.singing) .name")) == ["Cleo"]
-  expect tab.texts(css(".landing")) == ["to Bo", "to Dev", "to Esme"]
+  expect singer(tab) == "Cleo"
+  expect landings(tab) == ["to Bo", "to Dev", "to Esme"]
   tab.click("Reverse")
-  expect tab.texts(css(".child:has(.singing) .name")) == ["Bo"]
-  expect tab.texts(css(".landing")) == ["to Cleo", "to Ada", "to Gia"]
-  expect tab.texts(css(".next .name")) == ["Ada"] and tab.texts(css(".bubble")) == ["peach"]
+  expect singer(tab) == "Bo"
+  expect landings(tab) == ["to Cleo", "to Ada", "to Gia"]
+  expect next_up(tab) == "Ada" and tab.texts(css(".bubble")) == ["peach"]
 }
 
 test "the keyboard taps once for each press, however long it's held" {
@@ -37,13 +40,13 @@ test "the keyboard taps once for each press, however long it's held" {
   tab.press("s")
   tab.press("r")
   expect tab.texts(css(".bubble")) == ["peach"]
-  expect tab.texts(css(".child:has(.singing) .name")) == ["Bo"]
+  expect singer(tab) == "Bo"
 }
 
 test "the count stops when one child is left" {
   tab = open_tab("/")
   forward(tab, 90)
-  expect tab.texts(css(".news")) == ["Ada is left singing!"]
+  expect news(tab) == "Ada is left singing!"
   expect tab.count(css(".child.out")) == 6 and tab.is_disabled("Forward")
 }
 
@@ -84,7 +87,7 @@ test "the largest ring and the longest rhyme fit a phone" {
   tab.click("Use this rhyme")
   tab.click("Favorite WWWWWWWWWWWW")
   tab.click("Reverse")
-  expect tab.texts(css(".progress")) == ["Verse 1 of 11 · 1 of 120 sung"]
+  expect progress(tab) == "Verse 1 of 11 · 1 of 120 sung"
   expect not tab.overflows_horizontally(css("html"))
   expect not tab.overflows_horizontally(css(".card"))
 }
@@ -110,7 +113,7 @@ test "the tempo stays clear of Start over in a narrow window" {
 test "however far the page is scrolled, no part lies over another, and the picture is by the rhyme" {
   set_time_limit(3m)
   (size, rhyme) = each((2, "la"), (12, "la ".repeat(120)), (12, "{"W".repeat(15)} ".repeat(120)))
-  tab = open_ring(size, rhyme, favorite: 1)
+  tab = open_tab(link_to(stock_ring(size, rhyme, favorite: 1)))
   for (width, height) in [(1920, 1080), (1440, 900), (1366, 650), (961, 620), (390, 780)] {
     tab.resize(width, height)
     scroll(tab, -9000.0)
@@ -172,7 +175,7 @@ test "no other control brings a child back, uses a syllable or moves the hand" {
   for control in controls {
     tab.press_in(control, "enter")
     tab.press("escape")
-    expect tab.texts(css(".out .name")) == ["Bo"] and tab.texts(css(".next .name")) == ["Dev"]
-    expect tab.texts(css(".progress")) == ["Verse 2 of 6 · 1 of 2 sung"]
+    expect sitting(tab) == "Bo" and next_up(tab) == "Dev"
+    expect progress(tab) == "Verse 2 of 6 · 1 of 2 sung"
   }
 }

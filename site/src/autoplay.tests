@@ -1,6 +1,9 @@
 import test_tabs { BrowserTab, css, open_tab, role, wait }
 import ./choir { Choir }
-import ./helpers { SilentChoir, copy_link, forward, melody, outs, tricks, tune, use_rhyme }
+import ./helpers {
+  SilentChoir, copy_link, forward, melody, news, outs, progress, saved_text, singer, tricks, tune,
+  use_rhyme,
+}
 
 with test_tabs, Choir = SilentChoir {}
 
@@ -25,10 +28,10 @@ test "it stops at the end, and can be asked to sing again" {
   use_rhyme(tab, "one two three")
   tab.click("Sing it for me")
   wait(20s)
-  expect tab.texts(css(".news")) == ["Dev is left singing!"]
+  expect news(tab) == "Dev is left singing!"
   tab.click("Sing it for me")
   wait(400ms)
-  expect tab.texts(css(".progress")) == ["Verse 1 of 6 · 2 of 3 sung"]
+  expect progress(tab) == "Verse 1 of 6 · 2 of 3 sung"
 }
 
 test "it stops when the player turns to something else" {
@@ -44,11 +47,9 @@ test "it stops when the player turns to something else" {
   expect Choir.sing.calls.size == 1
 }
 
-fn singer(tab: BrowserTab) -> Text { tab.texts(css(".child:has(.singing) .name")).join(" ") }
-
 fn news_at_the_end(tab: BrowserTab) -> Text {
   wait(1m)
-  tab.texts(css(".news")).join("")
+  news(tab)
 }
 
 test "it sings the rescue while the switch is on" {
@@ -111,10 +112,10 @@ test "it follows a change that's made just before a beat" {
 test "the switch is neither saved nor put in a link" {
   tab = open_tab("/")
   tab.click("Favorite Dev")
-  (link, saved) = (copy_link(tab), tab.stored(:local, "setup"))
+  (link, saved) = (copy_link(tab), saved_text(tab))
   tab.click("Save my favorite")
   expect tab.is_checked("Save my favorite")
-  expect copy_link(tab) == link and tab.stored(:local, "setup") == saved
+  expect copy_link(tab) == link and saved_text(tab) == saved
   tab.reload()
   expect not tab.is_checked("Save my favorite")
 }

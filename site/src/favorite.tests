@@ -1,11 +1,13 @@
 import test_tabs { BrowserTab, css, open_tab }
 import ./choir { Choir }
-import ./helpers { SilentChoir, due_keys, forward, marks, outs, tricks, use_rhyme }
+import ./helpers {
+  SilentChoir, crowned, due_keys, flagged, forward, marks, news, outs, progress, singer, sitting,
+  tricks, use_rhyme,
+}
 
 with test_tabs, Choir = SilentChoir {}
 
 fn advice(tab: BrowserTab) -> Text { tab.texts(css(".advice p")).join("") }
-fn flagged(tab: BrowserTab) -> List<Text> { tab.texts(css(".child:has(.flag) .name")) }
 fn crowned_keys(tab: BrowserTab) -> List<Text> { tab.texts(css(".key:has(.crown) strong")) }
 
 test "starting at the flag leaves the favorite singing" {
@@ -14,12 +16,12 @@ test "starting at the flag leaves the favorite singing" {
   expect flagged(tab).is_empty()
   tab.click("Favorite Bo")
   expect advice(tab) == "Start on Finn to leave Bo singing. As it stands, Dev will be left."
-  expect flagged(tab) == ["Finn"] and tab.texts(css(".child:has(.crown) .name")) == ["Bo"]
+  expect flagged(tab) == "Finn" and crowned(tab) == "Bo"
   tab.click("Move the hand")
   expect advice(tab) == "On course. Start on Finn and keep tapping Forward, and Bo will be left."
-  expect tab.texts(css(".progress")) == ["Verse 1 of 6 · 0 of 3 sung"]
+  expect progress(tab) == "Verse 1 of 6 · 0 of 3 sung"
   forward(tab, 18)
-  expect tab.texts(css(".news")) == ["Bo is left singing!"]
+  expect news(tab) == "Bo is left singing!"
   expect advice(tab) == "Your favorite, Bo, has the last note." and flagged(tab).is_empty()
 }
 
@@ -29,13 +31,13 @@ test "the suggestion is updated after a skip and after a reversal" {
   tab.click("Favorite Dev")
   tab.click("Skip")
   expect advice(tab) == "Go to Bo next to leave Dev singing. As it stands, Esme will be left."
-  expect flagged(tab) == ["Bo"]
+  expect flagged(tab) == "Bo"
   tab.click("Reverse")
   expect advice(tab) == "Go to Esme next to leave Dev singing. As it stands, Finn will be left."
-  expect flagged(tab) == ["Esme"]
+  expect flagged(tab) == "Esme"
   tab.click("Move the hand")
   forward(tab, 16)
-  expect tab.texts(css(".news")) == ["Dev is left singing!"]
+  expect news(tab) == "Dev is left singing!"
 }
 
 test "a crown marks each key that keeps the favorite on course" {
@@ -48,7 +50,7 @@ test "a crown marks each key that keeps the favorite on course" {
   expect crowned_keys(tab) == ["Skip"]
   tab.click("Skip")
   forward(tab, 17)
-  expect tab.texts(css(".news")) == ["Esme is left singing!"]
+  expect news(tab) == "Esme is left singing!"
 }
 
 test "a favorite who is out gets no flag, and a second press clears the choice" {
@@ -72,7 +74,7 @@ test "one reversal rescues Dev" {
   tab = open_tab("/")
   expect tab.count(css(".tricks")) == 0
   tab.click("Favorite Dev")
-  expect tricks(tab) == [`Reverse on "plums," (verse 1, syllable 7)`] and flagged(tab) == ["Dev"]
+  expect tricks(tab) == [`Reverse on "plums," (verse 1, syllable 7)`] and flagged(tab) == "Dev"
   expect marks(tab) == "plums, Reverse" and due_keys(tab).is_empty()
   forward(tab, 6)
   expect due_keys(tab) == ["Reverse"] and tab.texts(css("#now")) == ["now"]
@@ -81,9 +83,9 @@ test "one reversal rescues Dev" {
   expect tab.texts(css(".keys [aria-live]")) == ["Reverse now"]
   tab.click("Reverse")
   expect marks(tab) == "" and due_keys(tab).is_empty()
-  expect tab.texts(css(".child:has(.singing) .name")) == ["Esme"] and tab.count(css(".tricks")) == 0
+  expect singer(tab) == "Esme" and tab.count(css(".tricks")) == 0
   forward(tab, 77)
-  expect tab.texts(css(".news")) == ["Dev is left singing!"]
+  expect news(tab) == "Dev is left singing!"
 }
 
 test "a trick that's missed gives way to a later one, until the hand is moved" {
@@ -92,7 +94,7 @@ test "a trick that's missed gives way to a later one, until the hand is moved" {
   forward(tab, 7)
   expect tricks(tab) == [`Reverse on "comes." (verse 1, syllable 14)`]
   forward(tab, 7)
-  expect tab.texts(css(".out .name")) == ["Gia"]
+  expect sitting(tab) == "Gia"
   expect tricks(tab) == [`Reverse on "ples," (verse 3, syllable 2)`] and marks(tab) == ""
   tab.click("Move the hand")
   expect tab.count(css(".tricks")) == 0

@@ -1,5 +1,6 @@
+// What the page's tests share: hearing the page, opening a ring, reading it and using its controls.
 import json
-import test_tabs { BrowserTab, css, open_tab }
+import test_tabs { BrowserTab, css, open_blank_tab }
 import ./choir { Choir, Voice }
 import ./count { Seat }
 import ./game { Game, Setup }
@@ -22,35 +23,62 @@ pub fn chord() -> Text {
   call.args.voices.map(voice => notes.name(voice.note)).join(" ")
 }
 
-pub fn forward(tab: BrowserTab, times: Int) {
-  for _ in 0..times { tab.press("f") }
-}
-
-pub fn scroll(tab: BrowserTab, pixels: F64) { tab.scroll_by(css("html"), 0.0, pixels) }
-
-// Opens the first ring with `size` children, by a link.
-pub fn open_ring(size: Int, rhyme: Str, favorite: Seat? = none) -> BrowserTab {
+// The first ring, cut short or filled up to `size` children.
+pub fn stock_ring(size: Int, rhyme: Str, favorite: Seat? = none) -> Setup {
   var game = Game.first()
   for serial in 100..105 { game.add_child(serial) }
-  open_tab("/?ring={json.encode(Setup { rhyme, children: game.children[..size], favorite })}")
+  Setup { rhyme, children: game.children[..size], favorite }
 }
+
+pub fn link_to(setup: Setup) -> Text { "/?ring={json.encode(setup)}" }
+
+pub fn open_saved(setup: Setup, browser: Str = "tab") -> BrowserTab {
+  open_saved_text(json.encode(setup), browser: browser)
+}
+
+pub fn open_saved_text(text: Str?, browser: Str = "tab") -> BrowserTab {
+  tab = open_blank_tab(browser: browser)
+  tab.store(:local, "setup", text)
+  tab.visit("/")
+  tab
+}
+
+pub fn saved_text(tab: BrowserTab) -> Text? { tab.stored(:local, "setup") }
+
+fn joined(tab: BrowserTab, selector: Str) -> Text { tab.texts(css(selector)).join(" ") }
+
+// These read the picture, and give its children in the order of their seats.
+pub fn names(tab: BrowserTab) -> Text { joined(tab, ".child .name") }
+pub fn shirts(tab: BrowserTab) -> Text { joined(tab, ".child .note") }
+pub fn singer(tab: BrowserTab) -> Text { joined(tab, ".child:has(.singing) .name") }
+pub fn next_up(tab: BrowserTab) -> Text { joined(tab, ".next .name") }
+pub fn sitting(tab: BrowserTab) -> Text { joined(tab, ".out .name") }
+pub fn crowned(tab: BrowserTab) -> Text { joined(tab, ".child:has(.crown) .name") }
+pub fn flagged(tab: BrowserTab) -> Text { joined(tab, ".child:has(.flag) .name") }
+
+pub fn news(tab: BrowserTab) -> Text { joined(tab, ".news") }
+pub fn progress(tab: BrowserTab) -> Text { joined(tab, ".progress") }
+pub fn lyrics(tab: BrowserTab) -> Text { joined(tab, ".word") }
+pub fn tune(tab: BrowserTab) -> Text { joined(tab, ".bead") }
+pub fn tricks(tab: BrowserTab) -> List<Text> { tab.texts(css(".tricks li")) }
+pub fn due_keys(tab: BrowserTab) -> List<Text> { tab.texts(css(".key:has(.now) strong")) }
+
+// These are for Reverse, Forward and Skip.
+pub fn landings(tab: BrowserTab) -> List<Text> { tab.texts(css(".landing")) }
 
 // The children who have gone out, in order.
 pub fn outs(tab: BrowserTab) -> Text {
   tab.texts(css(".song li p")).filter_map(line => line.strip_suffix(" is out")).join(" ")
 }
 
-pub fn lyrics(tab: BrowserTab) -> Text { tab.texts(css(".word")).join(" ") }
-pub fn shirts(tab: BrowserTab) -> Text { tab.texts(css(".child .note")).join(" ") }
-pub fn tune(tab: BrowserTab) -> Text { tab.texts(css(".bead")).join(" ") }
-pub fn tricks(tab: BrowserTab) -> List<Text> { tab.texts(css(".tricks li")) }
-
-pub fn due_keys(tab: BrowserTab) -> List<Text> { tab.texts(css(".key:has(.now) strong")) }
-
 // Each syllable of the rhyme that's marked, followed by its mark.
-pub fn marks(tab: BrowserTab) -> Text {
-  tab.texts(css(".syllable:has(.mark) :is(.word, .mark)")).join(" ")
+pub fn marks(tab: BrowserTab) -> Text { joined(tab, ".syllable:has(.mark) :is(.word, .mark)") }
+
+pub fn forward(tab: BrowserTab, times: Int) {
+  for _ in 0..times { tab.press("f") }
 }
+
+pub fn scroll(tab: BrowserTab, pixels: F64) { tab.scroll_by(css("html"), 0.0, pixels) }
 
 pub fn use_rhyme(tab: BrowserTab, source: Str) {
   tab.click("Change rhyme")

@@ -2,17 +2,12 @@ import random
 import test_tabs { BrowserTab, css, open_blank_tab, open_tab, wait }
 import ./choir { Choir }
 import ./helpers {
-  SilentChoir, chord, due_keys, forward, melody, outs, scroll, tricks, use_classic,
+  SilentChoir, chord, crowned, due_keys, flagged, forward, landings, melody, news, outs, progress,
+  scroll, singer, tricks, use_classic,
 }
 import ./slow_model { Model }
 
 with test_tabs, Choir = SilentChoir {}
-
-fn progress(tab: BrowserTab) -> Text { tab.texts(css(".progress")).join("") }
-fn singer(tab: BrowserTab) -> Text { tab.texts(css(".child:has(.singing) .name")).join(" ") }
-
-// These are for Reverse, Forward and Skip.
-fn landings(tab: BrowserTab) -> List<Text> { tab.texts(css(".landing")) }
 
 fn count_from(tab: BrowserTab, child: Str) {
   tab.press_in(child, "enter")
@@ -54,12 +49,12 @@ test "a trick that was missed is due again" {
   forward(tab, 7)
   tab.click("Take back")
   expect tricks(tab) == [`Reverse on "plums," (verse 1, syllable 7)`]
-  expect tab.texts(css(".child:has(.flag) .name")) == ["Cleo"]
+  expect flagged(tab) == "Cleo"
   expect tab.count(css(".key.reverse .crown")) == 1 and due_keys(tab) == ["Reverse"]
   tab.click("Reverse")
   expect singer(tab) == "Esme"
   forward(tab, 77)
-  expect tab.texts(css(".news")) == ["Dev is left singing!"]
+  expect news(tab) == "Dev is left singing!"
 }
 
 test "the hand goes back to where it was, though it has been moved since" {
@@ -110,7 +105,7 @@ test "a name, a note, the favorite and the chord all stay" {
   expect progress(tab) == "Verse 2 of 6 · 2 of 14 sung"
   expect tab.count(css(".song li:nth-child(2) circle")) == 2
   expect chord() == "D5" and Choir.hold.calls.size == holds
-  expect tab.texts(css(".child:has(.crown) .name")) == ["Finn"]
+  expect crowned(tab) == "Finn"
   expect landings(tab)[2].starts_with("to Zoe")
   tab.click("Forward")
   expect singer(tab) == "Cleo" and tab.texts(css(".bubble")) == ["peach"]
@@ -140,7 +135,7 @@ test "taking back a tap of Sing it for me pauses it" {
   tab.click("Sing it for me")
   expect singer(tab) == "Cleo" and tab.texts(css(".bubble")) == ["peach"]
   wait(1m)
-  expect tab.texts(css(".news")) == ["Ada is left singing!"]
+  expect news(tab) == "Ada is left singing!"
 }
 
 test "B doesn't pause Sing it for me when there's nothing to take back" {
@@ -149,7 +144,7 @@ test "B doesn't pause Sing it for me when there's nothing to take back" {
   tab.click("Sing it for me")
   tab.press("b")
   wait(1m)
-  expect tab.texts(css(".news")) == ["Ada is left singing!"]
+  expect news(tab) == "Ada is left singing!"
 }
 
 test "B works once while it's held, not in a field, and not in a new count" {

@@ -1,6 +1,6 @@
 import test_tabs { css, open_tab }
 import ./choir { Choir }
-import ./helpers { SilentChoir, forward, tune, use_rhyme }
+import ./helpers { SilentChoir, forward, progress, tune, use_rhyme }
 
 with test_tabs, Choir = SilentChoir {}
 
@@ -15,12 +15,12 @@ test "the tune ahead follows each skip, reversal and child who goes out" {
   expect tune(tab) == "E4 C4 D5 E5 C5"
   expect tab.texts(css(".sung .word")) == ["One", "po-"]
   expect tab.texts(css("[aria-current=true] .word")) == ["ta-"]
-  expect tab.texts(css(".progress")) == ["Verse 1 of 6 · 2 of 5 sung"]
+  expect progress(tab) == "Verse 1 of 6 · 2 of 5 sung"
   forward(tab, 3)
   expect tune(tab) == "A4 G4 E4 C4 D5"
-  expect tab.texts(css(".progress")) == ["Verse 2 of 6 · 0 of 5 sung"]
+  expect progress(tab) == "Verse 2 of 6 · 0 of 5 sung"
   forward(tab, 25)
-  expect tab.texts(css(".progress")) == ["Verse 6 of 6 · 5 of 5 sung"]
+  expect progress(tab) == "Verse 6 of 6 · 5 of 5 sung"
 }
 
 test "a long rhyme turns its own pages" {
@@ -44,11 +44,11 @@ test "typing taps no keys, and a rhyme that's abandoned leaves the count alone" 
   tab.type("Your rhyme", " - ")
   expect tab.is_visible("Type at least one syllable.") and tab.is_disabled("Use this rhyme")
   tab.click("Cancel")
-  expect tab.texts(css(".progress")) == ["Verse 1 of 6 · 2 of 14 sung"]
+  expect progress(tab) == "Verse 1 of 6 · 2 of 14 sung"
   tab.click("Change rhyme")
   expect tab.value("Your rhyme").starts_with("Ap-ples")
   tab.click("Use this rhyme")
-  expect tab.texts(css(".progress")) == ["Verse 1 of 6 · 2 of 14 sung"]
+  expect progress(tab) == "Verse 1 of 6 · 2 of 14 sung"
 }
 
 test "a classic rhyme starts the count over" {
@@ -57,7 +57,7 @@ test "a classic rhyme starts the count over" {
   tab.click("Change rhyme")
   tab.click("Ip dip")
   tab.click("Use this rhyme")
-  expect tab.texts(css(".progress")) == ["Verse 1 of 6 · 0 of 8 sung"]
+  expect progress(tab) == "Verse 1 of 6 · 0 of 8 sung"
   expect tab.count(css(".child.out")) == 0
 }
 
@@ -76,7 +76,7 @@ test "the keys do nothing behind the rhyme's dialog" {
   tab.click("Change rhyme")
   tab.press_in("Ip dip", "f")
   tab.click("Cancel")
-  expect tab.texts(css(".progress")) == ["Verse 1 of 6 · 0 of 14 sung"]
+  expect progress(tab) == "Verse 1 of 6 · 0 of 14 sung"
   tab.press("f")
-  expect tab.texts(css(".progress")) == ["Verse 1 of 6 · 1 of 14 sung"]
+  expect progress(tab) == "Verse 1 of 6 · 1 of 14 sung"
 }

@@ -1,11 +1,12 @@
 // Plays the page by its controls beside a slow model, and compares what it shows and asks to hear.
 // The model forecasts by playing the count out, and uses none of the page's rules.
-import json
 import random
-import test_tabs { BrowserTab, css, open_blank_tab }
+import test_tabs { BrowserTab, css }
 import ./choir { Choir }
-import ./game { Setup }
-import ./helpers { SilentChoir, chord, due_keys, marks, melody, tricks, use_rhyme }
+import ./helpers {
+  SilentChoir, chord, due_keys, flagged, marks, melody, names, open_saved, progress, sitting,
+  stock_ring, tricks, tune, use_rhyme,
+}
 import ./slow_model { Model, slow_rescue }
 
 with test_tabs, Choir = SilentChoir {}
@@ -57,10 +58,7 @@ type Session {
 
 // Four children count by a rhyme of three syllables, and Bo is the favorite.
 fn Session.open() -> Session {
-  tab = open_blank_tab()
-  children = Game.first().children[..4]
-  tab.store(:local, "setup", json.encode(Setup { rhyme: "one two three", children, favorite: 1 }))
-  tab.visit("/")
+  tab = open_saved(stock_ring(4, "one two three", favorite: 1))
   members = [("Ada", "C4"), ("Bo", "E4"), ("Cleo", "G4"), ("Dev", "A4")].map(
     ((name, note)) => Member { name, note }
   )
@@ -199,8 +197,8 @@ fn Session.begin_count(edit self) {
 }
 
 fn Session.is_over(self) -> Bool { @ring.is_in.count(is_in => is_in) == 1 }
-fn Session.names(self, seats: [Int]) -> List<Text> { seats.map(seat => @members[seat].name) }
-fn Session.notes(self, seats: [Int]) -> List<Text> { seats.map(seat => @members[seat].note) }
+fn Session.names(self, seats: [Int]) -> Text { seats.map(seat => @members[seat].name).join(" ") }
+fn Session.notes(self, seats: [Int]) -> Text { seats.map(seat => @members[seat].note).join(" ") }
 
 fn Session.landing(self, tap: Tap) -> Int? {
   var ahead = copy @ring
@@ -251,28 +249,28 @@ fn Session.compare_rescue(self) {
 fn Session.compare(self) {
   @compare_rescue()
   seats = List.filled_by(@members.size, seat => Int(seat))
-  expect @tab.texts(css(".child .name")) == @names(seats)
-  expect @tab.texts(css(".out .name")) == @names(seats.filter(seat => not @ring.is_in[seat]))
+  expect names(@tab) == @names(seats)
+  expect sitting(@tab) == @names(seats.filter(seat => not @ring.is_in[seat]))
   expect @tab.is_visible("My notes") == @has_other_notes()
 
   // What's heard.
   outs = @sung.chunks(@length).filter_map(verse => verse.get(@length - 1))
-  expect melody() == @heard.join(" ") and chord() == @notes(outs).join(" ")
+  expect melody() == @heard.join(" ") and chord() == @notes(outs)
 
   // The words and the tune above them.
   finished = if @is_over() { outs.size - 1 } else { outs.size }
   var verse: List<Int> = @sung[finished * @length..], ahead = copy @ring
-  expect @tab.texts(css(".progress"))
-    == ["Verse {finished + 1} of {seats.size - 1} · {verse.size} of {@length} sung"]
+  expect progress(@tab)
+    == "Verse {finished + 1} of {seats.size - 1} · {verse.size} of {@length} sung"
   planned = @planned()
   for step in 0..@length - verse.size {
     verse.push(ahead.tap(planned.get(step) else :forward, @length) else panic("it's not over"))
   }
 
-  expect @tab.texts(css(".bead")) == @notes(verse)
+  expect tune(@tab) == @notes(verse)
 
   // The flag and the keys.
-  expect @tab.texts(css(".child:has(.flag) .name")) == @names(@winning_starts())
+  expect flagged(@tab) == @names(@winning_starts())
   expect @tab.is_visible("Move the hand") == (@misplaced_start() is not none)
   expect @tab.is_enabled("Take back") == @ring.can_take_back(@earlier_rings)
   for tap in Tap.all {

@@ -1,8 +1,9 @@
-import json
-import test_tabs { BrowserTab, css, open_blank_tab, open_tab }
+import test_tabs { BrowserTab, css, open_tab }
 import ./choir { Choir }
-import ./game { Game, Setup }
-import ./helpers { SilentChoir, copy_link, forward, lyrics, own_rhyme, use_classic, use_rhyme }
+import ./helpers {
+  SilentChoir, copy_link, forward, link_to, lyrics, open_saved, own_rhyme, stock_ring, use_classic,
+  use_rhyme,
+}
 
 with test_tabs
 
@@ -104,9 +105,7 @@ test "an emptied field doesn't come before the rhyme that was kept" {
 
 test "the rhyme of a ring that was saved before is my own, unless it's a classic" {
   source = each(fox, classics[3].source[..])
-  tab = open_blank_tab()
-  tab.store(:local, "setup", json.encode(Setup { ..Game.first().setup(), rhyme: source }))
-  tab.visit("/")
+  tab = open_saved(stock_ring(7, source))
   use_classic(tab, "Ip dip")
   tab.reload()
   expect own_rhyme(tab) == if source == fox { some(fox) } else { none }
@@ -140,7 +139,7 @@ test "the kept rhyme is the last that was used in any tab" with Choir = SilentCh
 test "the dialog closes when the page goes from one ring to another" {
   tab = open_tab("/")
   use_rhyme(tab, "my pre-cious rhyme")
-  tab.visit("/?ring={json.encode(Setup { ..Game.first().setup(), rhyme: "a friend's rhyme" })}")
+  tab.visit(link_to(stock_ring(7, "a friend's rhyme")))
   tab.click("Back to my own ring")
   tab.back()
   tab.click("Change rhyme")
@@ -156,7 +155,7 @@ test "the dialog closes when the page goes from one ring to another" {
 }
 
 test "what has been typed goes with its ring, unless I choose to stay" {
-  tab = open_tab("/?ring={json.encode(Setup { ..Game.first().setup(), rhyme: "theirs" })}")
+  tab = open_tab(link_to(stock_ring(7, "theirs")))
   tab.click("Back to my own ring")
   tab.click("Change rhyme")
   tab.type("Your rhyme", "set a-side")

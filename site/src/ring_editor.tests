@@ -1,22 +1,20 @@
-import json
-import test_tabs { BrowserTab, css, open_blank_tab, open_tab, wait }
+import test_tabs { BrowserTab, css, open_tab, wait }
 import ./choir { Choir }
+import ./count { Seat }
 import ./game { Game }
 import ./helpers {
-  SilentChoir, chord, copy_link, forward, lyrics, melody, open_ring, scroll, shirts, use_rhyme,
+  SilentChoir, chord, copy_link, forward, link_to, lyrics, melody, names, news, open_saved,
+  open_saved_text, progress, scroll, shirts, stock_ring, use_rhyme,
 }
-import ./count { Seat }
 
 with test_tabs, Choir = SilentChoir {}
-
-fn names(tab: BrowserTab) -> Text { tab.texts(css(".child .name")).join(" ") }
 
 test "a child sings the note that they're given" {
   tab = open_tab("/")
   tab.click("Bo, E4")
   tab.click("F♯5")
   expect shirts(tab) == "C4 F♯5 G4 A4 C5 E5 D5" and melody() == "F♯5"
-  expect tab.texts(css(".progress")) == ["Verse 1 of 6 · 0 of 14 sung"]
+  expect progress(tab) == "Verse 1 of 6 · 0 of 14 sung"
   forward(tab, 3)
   expect melody() == "F♯5 C4 F♯5 G4"
   tab.click("Do re mi")
@@ -64,7 +62,7 @@ test "children join and leave between counts" {
   forward(tab, 1)
   expect tab.is_disabled("Add a child")
   forward(tab, 13)
-  expect tab.texts(css(".news")) == ["Ada is left singing!"]
+  expect news(tab) == "Ada is left singing!"
   tab.click("Add a child")
   expect names(tab) == "Ada Bo Cleo" and tab.count(css(".child.out")) == 0 and chord() == ""
 }
@@ -98,7 +96,7 @@ test "each of my notes goes back to its own child, and the count goes on" {
   for _ in 0..3 { tab.click("Forward") }
   tab.click("My notes")
   expect names(tab) == "Ada Cleo Dev Esme Finn Gia Zoe" and shirts(tab) == "C4 B5 A4 C5 E5 D5 C4"
-  expect tab.texts(css(".progress")) == ["Verse 1 of 6 · 3 of 14 sung"]
+  expect progress(tab) == "Verse 1 of 6 · 3 of 14 sung"
   expect tab.texts(css(".forward .landing")) == ["to Esme"]
 }
 
@@ -124,9 +122,7 @@ test "the notes of a ring that was saved before are mine, unless they're a tunin
   before.retune(:moonlit)
   is_tuning = each(false, true)
   if not is_tuning { before.remove_child(1) }
-  tab = open_blank_tab()
-  tab.store(:local, "setup", json.encode(before.setup()))
-  tab.visit("/")
+  tab = open_saved(before.setup())
   tab.click("Lullaby")
   tab.reload()
   expect tab.is_visible("My notes") == not is_tuning
@@ -136,9 +132,7 @@ test "the notes of a ring that was saved before are mine, unless they're a tunin
 }
 
 test "a saved ring that can't be played has no notes to give the first one" {
-  tab = open_blank_tab()
-  tab.store(:local, "setup", `{"rhyme":"la","children":[{"name":"Pip","note":61,"look":0}]}`)
-  tab.visit("/")
+  tab = open_saved_text(`{"rhyme":"la","children":[{"name":"Pip","note":61,"look":0}]}`)
   expect tab.is_visible("Ada, C4") and not tab.is_visible("My notes")
 }
 
@@ -244,7 +238,7 @@ test "the buttons stay still in every size of ring, at the page's top and at its
     ("la", 0, 0),
     ("one\ntwo\nthree\nfour\nfive", 5, 55),
   )
-  tab = open_ring(12, rhyme, favorite: favorite)
+  tab = open_tab(link_to(stock_ring(12, rhyme, favorite: favorite)))
   tab.resize(width, height)
   tab.set_reduced_motion(true)
   forward(tab, taps)
@@ -273,7 +267,7 @@ fn foot_of(tab: BrowserTab, selector: Str) -> F64 {
 
 test "the room that kept a button still is given back" {
   set_time_limit(2m)
-  tab = open_ring(12, "one two")
+  tab = open_tab(link_to(stock_ring(12, "one two")))
   click_in_place(tab, "Remove", 5, pause: 20ms)
   expect tab.bounding_box(css("#ring-editor")).y - foot_of(tab, ".card:has(.faces)") > 12.0
   forward(tab, 1)

@@ -1,10 +1,10 @@
-import json
 import random
-import test_tabs { BrowserTab, css, open_blank_tab, open_tab, wait }
+import test_tabs { BrowserTab, css, open_tab, wait }
 import ./choir { Choir }
-import ./game { Game, Setup }
 import ./helpers {
-  SilentChoir, copy_link, forward, lyrics, own_rhyme, shirts, use_classic, use_rhyme,
+  SilentChoir, copy_link, crowned, forward, link_to, lyrics, names, news, next_up, open_saved,
+  open_saved_text, own_rhyme, progress, saved_text, shirts, sitting, stock_ring, use_classic,
+  use_rhyme,
 }
 
 with test_tabs
@@ -21,20 +21,18 @@ test "a reload keeps the rhyme, the ring and the favorite, and starts a new coun
   forward(tab, 2)
   tab.reload()
   expect lyrics(tab) == "one two" and tab.is_visible("Zoë, B4")
-  expect tab.texts(css(".child:has(.crown) .name")) == ["Dev"]
+  expect crowned(tab) == "Dev"
   expect tab.count(css(".child.out")) == 0
 }
 
 test "a friend's link plays their ring, and leaves mine alone" {
   theirs = open_tab("/", browser: "friend")
   use_rhyme(theirs, "fish & chips #1")
-  theirs.click("Copy link")
-  link = theirs.copied() else panic("nothing was copied")
-  (_, query) = link.cut('?')
+  link = copy_link(theirs)
 
   mine = open_tab("/")
   use_rhyme(mine, "my own")
-  mine.visit("/?{query else ""}")
+  mine.visit(link)
   expect lyrics(mine) == "fish & chips #1"
   mine.type("Name", "Pip")
   mine.reload()
@@ -53,18 +51,14 @@ test "a damaged link says so" {
 
 test "a saved ring that breaks the rules gives way to the first one" {
   child = `{"name":"A","note":60,"look":0}`
-  tab = open_blank_tab()
-  tab.store(
-    :local,
-    "setup",
+  tab = open_saved_text(
     each(
       "nonsense",
       "\{\"rhyme\":\"la\",\"children\":[{child}]}",
       "\{\"rhyme\":\"-\",\"children\":[{child},{child}]}",
       "\{\"rhyme\":\"la\",\"children\":[{child},{child.replace("60", "5")}]}",
-    ),
+    )
   )
-  tab.visit("/")
   expect tab.count(css(".child")) == 7
 }
 
@@ -86,7 +80,7 @@ test "two tabs that change different things keep both" with Choir = SilentChoir 
   second.click("Favorite Dev")
   first.reload()
   expect lyrics(first) == "three four"
-  expect first.texts(css(".child:has(.crown) .name")) == ["Dev"]
+  expect crowned(first) == "Dev"
 }
 
 test "a name, a note or a favorite from another tab leaves the hand where it was put"
@@ -98,12 +92,12 @@ test "a name, a note or a favorite from another tab leaves the hand where it was
   first.type("Name", "Zoë")
   first.click("B4")
   first.click("Favorite Dev")
-  expect second.is_visible("Zoë, B4") and second.texts(css(".child:has(.crown) .name")) == ["Dev"]
-  expect second.texts(css(".next .name")) == ["Esme"]
+  expect second.is_visible("Zoë, B4") and crowned(second) == "Dev"
+  expect next_up(second) == "Esme"
 
   // These start a new count, as they do in the tab that they're made in.
   if each(true, false) { use_rhyme(first, "one two") } else { first.click("Add a child") }
-  expect second.texts(css(".next .name")) == ["Zoë"]
+  expect next_up(second) == "Zoë"
 }
 
 test "a link's favorite is dropped if they aren't in its ring" with Choir = SilentChoir {} {
@@ -159,7 +153,7 @@ test "taking back the first tap takes up another tab's changes, and keeps this o
   expect lyrics(second).starts_with("Ap-")
   second.click("Take back")
   expect lyrics(second) == "one two" and second.is_visible("Zoë, B4")
-  expect second.texts(css(".child:has(.crown) .name")) == ["Dev"]
+  expect crowned(second) == "Dev"
 }
 
 test "taking back the first tap keeps edits that aren't saved" with Choir = SilentChoir {} {
@@ -170,7 +164,7 @@ test "taking back the first tap keeps edits that aren't saved" with Choir = Sile
   tab.click("B4")
   tab.click("Favorite Zoë")
   tab.click("Take back")
-  expect tab.is_visible("Zoë, B4") and tab.texts(css(".child:has(.crown) .name")) == ["Zoë"]
+  expect tab.is_visible("Zoë, B4") and crowned(tab) == "Zoë"
 }
 
 type Edit = rhyme | name | note | favorite | add_child | remove_child
@@ -194,11 +188,7 @@ fn make_edit(tab: BrowserTab, change: Edit, child: Str, note: Str) {
 
 // Three taps finish this count. Ada is the favorite.
 fn open_small_ring(browser: Str = "tab") -> BrowserTab {
-  tab = open_blank_tab(browser: browser)
-  children = Game.first().children[..4]
-  tab.store(:local, "setup", json.encode(Setup { rhyme: "la", children, favorite: 0 }))
-  tab.visit("/")
-  tab
+  open_saved(stock_ring(4, "la", favorite: 0), browser: browser)
 }
 
 fn ring_of(tab: BrowserTab) -> (Text, List<Text>, List<Text>) {
@@ -245,8 +235,8 @@ test "picking a favorite during a count keeps a name that was typed in another t
   forward(second, 1)
   first.type("Name", "Zoë")
   second.click("Favorite Dev")
-  expect first.texts(css(".child .name"))[0] == "Zoë"
-  expect first.texts(css(".child:has(.crown) .name")) == ["Dev"]
+  expect names(first) == "Zoë Bo Cleo Dev Esme Finn Gia"
+  expect crowned(first) == "Dev"
 }
 
 test "an edit in each of two tabs comes to the same as both in one" with Choir = SilentChoir {} {
@@ -272,7 +262,7 @@ test "an edit keeps what another tab saved unheard" with Choir = SilentChoir {} 
   make_edit(alone, :rhyme, "Bo", "B4")
   make_edit(alone, :name, "Bo", "B4")
   tab = open_small_ring()
-  tab.store(:local, "setup", alone.stored(:local, "setup"), is_heard: false)
+  tab.store(:local, "setup", saved_text(alone), is_heard: false)
   make_edit(tab, change, "Dev", "B5")
   make_edit(alone, change, "Dev", "B5")
   expect ring_of(open_tab("/")) == ring_of(alone) and ring_of(tab) == ring_of(alone)
@@ -289,8 +279,7 @@ test "Back returns to a rhyme that was typed on a friend's ring" with Choir = Si
 // The player's own ring has the rhyme "la".
 fn open_friends_ring() -> BrowserTab {
   tab = open_small_ring()
-  theirs = Setup { rhyme: "theirs", children: Game.first().children[..5] }
-  tab.visit("/?ring={json.encode(theirs)}")
+  tab.visit(link_to(stock_ring(5, "theirs")))
   tab
 }
 
@@ -352,7 +341,7 @@ test "no words pass between a link and what I've saved, whenever I go from one t
       edit_at_random(tab, edit rng, if is_mine { "mine" } else { "theirs" })
     }
 
-    stored = tab.stored(:local, "setup") else panic("my rhyme was saved")
+    stored = saved_text(tab) else panic("my rhyme was saved")
     expect stored.contains("mine") and not stored.contains("theirs")
     expect tab.address().contains("ring=") != is_mine and not tab.address().contains("mine")
   }
@@ -379,7 +368,7 @@ test "a name, a note or a crown for a child who has left doesn't go to a newcome
   }
 
   for tab in [second, open_tab("/")] {
-    expect tab.texts(css(".child .name")).join(" ") == "Ada Cleo Dev Esme Finn Gia Zoe"
+    expect names(tab) == "Ada Cleo Dev Esme Finn Gia Zoe"
     expect tab.is_visible("Zoe, E4") and tab.count(css(".child .crown")) == 0
   }
 
@@ -391,11 +380,9 @@ test "a name, a note or a crown for a child who has left doesn't go to a newcome
 // begun, or it's frozen and doesn't hear the save.
 fn leave_behind(tab: BrowserTab, is_frozen: Bool, change: fn(BrowserTab)) {
   if not is_frozen { forward(tab, 4) }
-  other = open_blank_tab(browser: "another")
-  other.store(:local, "setup", tab.stored(:local, "setup"))
-  other.visit("/")
+  other = open_saved_text(saved_text(tab), browser: "another")
   change(other)
-  tab.store(:local, "setup", other.stored(:local, "setup"), is_heard: not is_frozen)
+  tab.store(:local, "setup", saved_text(other), is_heard: not is_frozen)
 }
 
 // Ada has the crown, Dev has the last seat of those who were saved, and Esme has just joined.
@@ -429,10 +416,7 @@ test "a ring or a link from before children had serials opens as it was"
     with Choir = SilentChoir {} {
   ring = `{"rhyme":"one two","children":[{"name":"Pip","note":61,"look":5},`
     + `{"name":"Quin","note":83,"look":0}],"favorite":1}`
-  tab = open_blank_tab()
-  is_link = each(false, true)
-  if not is_link { tab.store(:local, "setup", ring) }
-  tab.visit(if is_link { "/?ring={ring}" } else { "/" })
+  tab = if each(false, true) { open_tab("/?ring={ring}") } else { open_saved_text(ring) }
   expect ring_of(tab) == ("one two", ["Pip sings C♯4", "Quin sings B5"], ["Quin"])
 }
 
@@ -446,9 +430,9 @@ fn make_my_own(tab: BrowserTab) {
 }
 
 fn expect_three_taps_of_pips_ring(tab: BrowserTab) {
-  expect tab.texts(css(".out .name")) == ["Quin"]
-  expect tab.texts(css(".progress")) == ["Verse 2 of 2 · 1 of 2 sung"]
-  expect tab.texts(css(".next .name")) == ["Pip"]
+  expect sitting(tab) == "Quin"
+  expect progress(tab) == "Verse 2 of 2 · 1 of 2 sung"
+  expect next_up(tab) == "Pip"
 }
 
 test "on yes, a ring from a link becomes my own and its count goes on" with Choir = SilentChoir {} {
@@ -466,7 +450,7 @@ test "a tap from before Make this my own can be taken back" with Choir = SilentC
   forward(tab, 3)
   make_my_own(tab)
   tab.click("Take back")
-  expect tab.texts(css(".next .name")) == ["Rae"] and tab.is_disabled("Take back")
+  expect next_up(tab) == "Rae" and tab.is_disabled("Take back")
   forward(tab, 1)
   expect_three_taps_of_pips_ring(tab)
 }
@@ -480,7 +464,7 @@ test "on no, nothing changes" with Choir = SilentChoir {} {
   tab.press("f")
   if each(false, true) { tab.click("No") } else { tab.press("escape") }
   expect_three_taps_of_pips_ring(tab)
-  expect tab.address() == address and tab.stored(:local, "setup") is none
+  expect tab.address() == address and saved_text(tab) is none
   expect open_tab("/").count(css(".child")) == 7
 }
 
@@ -489,9 +473,9 @@ test "an edit to a ring from a link is saved only on yes, and so is each one aft
   set_time_limit(2m)
   change = Edit.all[each(0..Edit.all.size)]
   tab = open_friends_ring()
-  stored = tab.stored(:local, "setup")
+  stored = saved_text(tab)
   make_edit(tab, change, "Bo", "B4")
-  expect tab.stored(:local, "setup") == stored
+  expect saved_text(tab) == stored
   edited = ring_of(tab)
   watcher = open_tab("/")
   make_my_own(tab)
@@ -519,7 +503,7 @@ test "the rhyme and the notes of a ring that I've made my own are kept"
   use_classic(tab, "Ip dip")
   tab.click("Lullaby")
   tab.click("My notes")
-  expect own_rhyme(tab) == "one two" and tab.texts(css(".child .note")) == ["C♯4", "D♯4", "F♯4"]
+  expect own_rhyme(tab) == "one two" and shirts(tab) == "C♯4 D♯4 F♯4"
 }
 
 test "a link's classic and tuning don't lose my rhyme, or the notes of children who stay"
@@ -549,7 +533,7 @@ test "Sing it for me goes on through Make this my own" with Choir = SilentChoir 
   tab.click("Sing it for me")
   make_my_own(tab)
   wait(2s)
-  expect tab.texts(css(".news")) == ["Rae is left singing!"]
+  expect news(tab) == "Rae is left singing!"
 }
 
 test "the later tuning wins whole, and another tab's name stays" with Choir = SilentChoir {} {
@@ -562,7 +546,7 @@ test "the later tuning wins whole, and another tab's name stays" with Choir = Si
   first.click("Do re mi")
   first.click("Take back")
   for tab in [first, second, open_tab("/")] {
-    expect shirts(tab) == "C4 D4 E4 F4 G4 A4 B4" and tab.texts(css(".child .name"))[1] == "Ben"
+    expect shirts(tab) == "C4 D4 E4 F4 G4 A4 B4" and names(tab) == "Ada Ben Cleo Dev Esme Finn Gia"
   }
 }
 
@@ -572,7 +556,7 @@ test "a rhyme that's used again wins, and the count goes on" with Choir = Silent
   second = open_tab("/")
   use_rhyme(second, "tab two rhyme")
   use_classic(first, "Apples, peaches")
-  expect first.texts(css(".progress")) == ["Verse 1 of 6 · 1 of 14 sung"]
+  expect progress(first) == "Verse 1 of 6 · 1 of 14 sung"
   first.click("Start over")
   for tab in [first, second] {
     expect lyrics(tab).starts_with("Ap- ples,") and own_rhyme(tab) == "tab two rhyme"

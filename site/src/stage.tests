@@ -1,23 +1,20 @@
 // Measures the picture in Chromium, for every size of ring.
-import json
-import test_tabs { BoundingBox, BrowserTab, css, open_blank_tab }
+import test_tabs { BoundingBox, BrowserTab, css }
 import ./choir { Choir }
 import ./game { Look, Setup }
-import ./helpers { SilentChoir, forward, use_rhyme }
+import ./helpers { SilentChoir, forward, open_saved, use_rhyme }
 
 with test_tabs, Choir = SilentChoir {}
 
 // Everybody has the widest name, and by turns the widest hair and the tallest.
-fn open_ring(ring_size: Int, rhyme: Str, width: Int) -> BrowserTab {
+fn open_crowded_ring(ring_size: Int, rhyme: Str, width: Int) -> BrowserTab {
   children = List.filled_by(ring_size, seat => {
     Child { name: "W".repeat(12), note: 60, look: Look(seat % 2 * 6), serial: Int(seat) }
   })
 
-  tab = open_blank_tab()
+  tab = open_saved(Setup { rhyme, children, favorite: Seat(ring_size / 4) })
   tab.set_reduced_motion(true)
   tab.resize(width, 780)
-  tab.store(:local, "setup", json.encode(Setup { rhyme, children, favorite: Seat(ring_size / 4) }))
-  tab.visit("/")
   tab
 }
 
@@ -47,7 +44,7 @@ fn expect_apart(places: [Place]) {
 test "no name or flag touches another child or their name, whoever is in or out" {
   set_time_limit(3m)
   ring_size = each(2..=12)
-  tab = open_ring(ring_size, "la", each(390, 1280))
+  tab = open_crowded_ring(ring_size, "la", each(390, 1280))
   picture = tab.bounding_box(css(".stage"))
   var places = measure(tab)
   expect places.size == ring_size
@@ -88,7 +85,7 @@ test "no name or flag touches another child or their name, whoever is in or out"
 test "the widest bubble leaves the hand in sight, whoever sings" {
   set_time_limit(3m)
   ring_size = each(2..=12)
-  tab = open_ring(ring_size, "looooooooooong ".repeat(13), 1280)
+  tab = open_crowded_ring(ring_size, "looooooooooong ".repeat(13), 1280)
   for _ in 0..ring_size {
     forward(tab, 1)
     expect not tab.bounding_box(css(".bubble")).overlaps(tab.bounding_box(css(".glove")))

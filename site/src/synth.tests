@@ -1,5 +1,5 @@
 import test_tabs { css, open_tab }
-import ./helpers { forward }
+import ./helpers { forward, sitting }
 
 // This has the browser's real Web Audio, where a call that it refuses would panic.
 test "the browser accepts every sound that the synth makes" with test_tabs {
@@ -8,7 +8,7 @@ test "the browser accepts every sound that the synth makes" with test_tabs {
   forward(tab, 15)
   tab.click("Sound")
   tab.click("Sound")
-  expect tab.texts(css(".out .name")) == ["Gia"]
+  expect sitting(tab) == "Gia"
   tab.click("Start over")
   expect tab.count(css(".child.out")) == 0
 }
