@@ -48,8 +48,10 @@ pub fn saved_text(tab: BrowserTab) -> Text? { tab.stored(:local, "setup") }
 fn joined(tab: BrowserTab, selector: Str) -> Text { tab.texts(css(selector)).join(" ") }
 
 // These read the picture, and give its children in the order of their seats.
-pub fn names(tab: BrowserTab) -> Text { joined(tab, ".child .name") }
-pub fn shirts(tab: BrowserTab) -> Text { joined(tab, ".child .note") }
+pub fn name_list(tab: BrowserTab) -> List<Text> { tab.texts(css(".child .name")) }
+pub fn note_list(tab: BrowserTab) -> List<Text> { tab.texts(css(".child .note")) }
+pub fn names(tab: BrowserTab) -> Text { name_list(tab).join(" ") }
+pub fn shirts(tab: BrowserTab) -> Text { note_list(tab).join(" ") }
 pub fn singer(tab: BrowserTab) -> Text { joined(tab, ".child:has(.singing) .name") }
 pub fn next_up(tab: BrowserTab) -> Text { joined(tab, ".next .name") }
 pub fn sitting(tab: BrowserTab) -> Text { joined(tab, ".out .name") }

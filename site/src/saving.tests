@@ -2,9 +2,12 @@ import random
 import test_tabs { BrowserTab, css, open_tab, wait }
 import ./choir { Choir }
 import ./helpers {
-  SilentChoir, copy_link, crowned, forward, link_to, lyrics, names, news, next_up, open_saved,
-  open_saved_text, own_rhyme, progress, saved_text, shirts, sitting, stock_ring, use_classic,
-  use_rhyme,
+  SilentChoir, copy_link, crowned, forward, lyrics, name_list, names, news, next_up, note_list,
+  open_saved_text, own_rhyme, progress, saved_text, shirts, sitting, use_classic, use_rhyme,
+}
+import ./saving_helpers {
+  Edit, Ring, bos_edits, devs_edits, each_of, edits_of_child, make_edit, open_friends_ring,
+  open_small_ring, pips_ring, ring_of,
 }
 
 with test_tabs
@@ -167,49 +170,18 @@ test "taking back the first tap keeps edits that aren't saved" with Choir = Sile
   expect tab.is_visible("Zoë, B4") and crowned(tab) == "Zoë"
 }
 
-type Edit = rhyme | name | note | favorite | add_child | remove_child
-
-// Each tab's edits are told apart by the child that they're made to, and by the note.
-fn make_edit(tab: BrowserTab, change: Edit, child: Str, note: Str) {
-  tab.press_in(css(".child", showing: child), "enter")
-  match change {
-    :rhyme => use_rhyme(tab, "sing {child}")
-    :name => tab.type("Name", "{child} 2")
-    :note => tab.click(note)
-    :favorite => tab.click("Favorite {child}")
-    :add_child => {
-      tab.click("Add a child")
-      tab.type("Name", "Pal {note}")
-      tab.click(note)
-    }
-    :remove_child => tab.click("Remove")
-  }
-}
-
-// Three taps finish this count. Ada is the favorite.
-fn open_small_ring(browser: Str = "tab") -> BrowserTab {
-  open_saved(stock_ring(4, "la", favorite: 0), browser: browser)
-}
-
-fn ring_of(tab: BrowserTab) -> (Text, List<Text>, List<Text>) {
-  notes = tab.texts(css(".child .note"))
-  names = tab.texts(css(".child .name"))
-  children = List.filled_by(names.size, seat => "{names[seat]} sings {notes[seat]}")
-  (lyrics(tab), children.sorted(), tab.texts(css(".child:has(.crown) .name")))
-}
-
 test "a tab shows what's saved whenever its count is waiting for a first tap"
     with Choir = SilentChoir {} {
   set_time_limit(3m)
   first = open_small_ring()
   second = open_tab("/")
   forward(second, 3)
-  make_edit(first, Edit.all[each(0..Edit.all.size)], "Bo", "B4")
+  make_edit(first, each_of(bos_edits))
   match each("start over", "rhyme", "add", "remove") {
     "start over" => second.click("Start over")
-    "rhyme" => make_edit(second, :rhyme, "Dev", "B5")
-    "add" => make_edit(second, :add_child, "Dev", "B5")
-    else => make_edit(second, :remove_child, "Dev", "B5")
+    "rhyme" => make_edit(second, :rhyme("sing Dev"))
+    "add" => make_edit(second, :add_child("Pal B5", "B5"))
+    else => make_edit(second, :remove_child("Dev"))
   }
 
   expect second.count(css(".child.out")) == 0
@@ -220,11 +192,11 @@ test "edits stay on the page while storage is full, and are saved once there's r
     with Choir = SilentChoir {} {
   tab = open_small_ring()
   tab.set_storage_full(true)
-  make_edit(tab, :rhyme, "Bo", "B4")
-  make_edit(tab, :name, "Bo", "B4")
+  make_edit(tab, :rhyme("sing Bo"))
+  make_edit(tab, :name("Bo", "Bo 2"))
   expect lyrics(tab) == "sing Bo" and tab.is_visible("Bo 2, E4")
   tab.set_storage_full(false)
-  make_edit(tab, :favorite, "Dev", "B5")
+  make_edit(tab, :favorite("Dev"))
   expect lyrics(tab) == "sing Bo" and ring_of(open_tab("/")) == ring_of(tab)
 }
 
@@ -239,32 +211,38 @@ test "picking a favorite during a count keeps a name that was typed in another t
   expect crowned(first) == "Dev"
 }
 
+// Each tab seats its own newcomer last, so two newcomers may stand in either order.
+fn sorted_by_name(ring: Ring) -> Ring {
+  children = List.filled_by(ring.names.size, seat => (ring.names[seat], ring.notes[seat])).sorted()
+  Ring { ..ring, names: children.map(child => child.0), notes: children.map(child => child.1) }
+}
+
 test "an edit in each of two tabs comes to the same as both in one" with Choir = SilentChoir {} {
   set_time_limit(3m)
-  (earlier, later) = (Edit.all[each(0..Edit.all.size)], Edit.all[each(0..Edit.all.size)])
+  (earlier, later) = (each_of(bos_edits), each_of(devs_edits))
   first = open_small_ring()
   second = open_tab("/")
   forward(second, 3)
-  make_edit(first, earlier, "Bo", "B4")
-  make_edit(second, later, "Dev", "B5")
+  make_edit(first, earlier)
+  make_edit(second, later)
 
   alone = open_small_ring(browser: "another")
-  make_edit(alone, earlier, "Bo", "B4")
-  make_edit(alone, later, "Dev", "B5")
-  expect ring_of(first) == ring_of(alone)
+  make_edit(alone, earlier)
+  make_edit(alone, later)
+  expect sorted_by_name(ring_of(first)) == sorted_by_name(ring_of(alone))
 }
 
 // A tab that's frozen in the background isn't told what the others save.
 test "an edit keeps what another tab saved unheard" with Choir = SilentChoir {} {
   set_time_limit(2m)
-  change = Edit.all[each(0..Edit.all.size)]
+  change = each_of(devs_edits)
   alone = open_small_ring(browser: "another")
-  make_edit(alone, :rhyme, "Bo", "B4")
-  make_edit(alone, :name, "Bo", "B4")
+  make_edit(alone, :rhyme("sing Bo"))
+  make_edit(alone, :name("Bo", "Bo 2"))
   tab = open_small_ring()
   tab.store(:local, "setup", saved_text(alone), is_heard: false)
-  make_edit(tab, change, "Dev", "B5")
-  make_edit(alone, change, "Dev", "B5")
+  make_edit(tab, change)
+  make_edit(alone, change)
   expect ring_of(open_tab("/")) == ring_of(alone) and ring_of(tab) == ring_of(alone)
 }
 
@@ -276,26 +254,19 @@ test "Back returns to a rhyme that was typed on a friend's ring" with Choir = Si
   expect lyrics(tab) == "my long work"
 }
 
-// The player's own ring has the rhyme "la".
-fn open_friends_ring() -> BrowserTab {
-  tab = open_small_ring()
-  tab.visit(link_to(stock_ring(5, "theirs")))
-  tab
-}
-
 test "Back and Forward go between a friend's ring and my own, and each keeps its edits"
     with Choir = SilentChoir {} {
   set_time_limit(2m)
-  change = Edit.all[each(0..Edit.all.size)]
+  kind = each(0..bos_edits.size)
   tab = open_friends_ring()
-  make_edit(tab, change, "Bo", "B4")
+  make_edit(tab, bos_edits[kind])
   theirs = ring_of(tab)
   tab.click("Back to my own ring")
-  make_edit(tab, change, "Dev", "B5")
+  make_edit(tab, devs_edits[kind])
   mine = ring_of(tab)
   tab.back()
   expect ring_of(tab) == theirs and tab.is_visible("Back to my own ring")
-  make_edit(tab, :name, "Cleo", "B4")
+  make_edit(tab, :name("Cleo", "Cleo 2"))
   tab.forward()
   expect ring_of(tab) == mine and not tab.is_visible("Back to my own ring")
   expect ring_of(open_tab("/")) == mine
@@ -311,21 +282,6 @@ test "a name that's half typed isn't finished in the other ring" {
   expect tab.value("Name") == "Ada"
 }
 
-// Uses one of the controls that are in reach. All that it types begins with `mark`.
-fn edit_at_random(tab: BrowserTab, edit rng: random.Rng, mark: Str) {
-  choice = rng.below(4)
-  if tab.count(css("dialog")) == 0 {
-    if choice == 0 { tab.type("Name", "{mark} {rng.below(9)}") } else { tab.click("Change rhyme") }
-    return
-  }
-
-  match choice {
-    0 => tab.type("Your rhyme", "{mark} {rng.below(9)}")
-    1 => tab.click(if tab.is_visible("My own") and rng.below(2) == 0 { "My own" } else { "Ip dip" })
-    else => tab.click("Use this rhyme")
-  }
-}
-
 test "no words pass between a link and what I've saved, whenever I go from one to the other" {
   set_time_limit(3m)
   tab = open_friends_ring()
@@ -334,11 +290,23 @@ test "no words pass between a link and what I've saved, whenever I go from one t
   use_rhyme(tab, "mine")
   var rng = random.new(each(0..6)), is_mine = true
   for _ in 0..40 {
+    mark = if is_mine { "mine" } else { "theirs" }
+
+    // The rhyme's dialog is used a click at a time, so that the ring can change while it's open.
     if rng.below(3) == 0 {
       if is_mine { tab.back() } else { tab.forward() }
       is_mine = not is_mine
+    } else if tab.count(css("dialog")) > 0 {
+      match rng.below(4) {
+        0 => tab.type("Your rhyme", "{mark} {rng.below(9)}")
+        1 if tab.is_visible("My own") and rng.below(2) == 0 => tab.click("My own")
+        1 => tab.click("Ip dip")
+        else => tab.click("Use this rhyme")
+      }
+    } else if rng.below(4) == 0 {
+      tab.type("Name", "{mark} {rng.below(9)}")
     } else {
-      edit_at_random(tab, edit rng, if is_mine { "mine" } else { "theirs" })
+      tab.click("Change rhyme")
     }
 
     stored = saved_text(tab) else panic("my rhyme was saved")
@@ -347,26 +315,15 @@ test "no words pass between a link and what I've saved, whenever I go from one t
   }
 }
 
-fn replace_bo_with_zoe(tab: BrowserTab) {
-  tab.press_in(css(".child", showing: "Bo"), "enter")
-  tab.click("Remove")
-  tab.click("Add a child")
-  tab.type("Name", "Zoe")
-}
-
 test "a name, a note or a crown for a child who has left doesn't go to a newcomer"
     with Choir = SilentChoir {} {
   first = open_tab("/")
   second = open_tab("/")
   forward(first, 1)
-  replace_bo_with_zoe(second)
-  first.click("Bo, E4")
-  match each("name", "note", "crown") {
-    "name" => first.type("Name", "Bob")
-    "note" => first.click("C6")
-    else => first.click("Favorite Bo")
-  }
-
+  make_edit(second, :remove_child("Bo"))
+  second.click("Add a child")
+  second.type("Name", "Zoe")
+  make_edit(first, each_of([:name("Bo", "Bob"), :note("Bo", "C6"), :favorite("Bo")]))
   for tab in [second, open_tab("/")] {
     expect names(tab) == "Ada Cleo Dev Esme Finn Gia Zoe"
     expect tab.is_visible("Zoe, E4") and tab.count(css(".child .crown")) == 0
@@ -379,7 +336,11 @@ test "a name, a note or a crown for a child who has left doesn't go to a newcome
 // Saves a change from elsewhere, while this tab goes on showing the old ring. Either its count has
 // begun, or it's frozen and doesn't hear the save.
 fn leave_behind(tab: BrowserTab, is_frozen: Bool, change: fn(BrowserTab)) {
-  if not is_frozen { forward(tab, 4) }
+  if not is_frozen {
+    tab.focus("Sound")  // In a name's field, the keys would only type.
+    forward(tab, 4)
+  }
+
   other = open_saved_text(saved_text(tab), browser: "another")
   change(other)
   tab.store(:local, "setup", saved_text(other), is_heard: not is_frozen)
@@ -392,14 +353,14 @@ test "no edit for a child who has left touches anyone else" with Choir = SilentC
   tab = open_small_ring()
   if leaver == "Esme" { tab.click("Add a child") }
   leave_behind(tab, each(false, true), other => {
-    make_edit(other, :remove_child, leaver, "B4")
+    make_edit(other, :remove_child(leaver))
     if each(false, true) { other.click("Add a child") }
     other.click("Favorite Cleo")
   })
 
   watcher = open_tab("/")
   before = ring_of(watcher)
-  make_edit(tab, each(Edit.name, Edit.note, Edit.favorite, Edit.remove_child), leaver, "B5")
+  make_edit(tab, each_of(edits_of_child(leaver, "B5")))
   expect ring_of(watcher) == before
 }
 
@@ -407,7 +368,7 @@ test "the ring's editor stays with its child when another tab shifts the seats"
     with Choir = SilentChoir {} {
   first = open_small_ring()
   first.click("Cleo, G4")
-  make_edit(open_tab("/"), :remove_child, each("Ada", "Bo", "Dev"), "B4")
+  make_edit(open_tab("/"), :remove_child(each("Ada", "Bo", "Dev")))
   first.click("B5")
   expect first.value("Name") == "Cleo" and first.is_visible("Cleo, B5")
 }
@@ -417,12 +378,9 @@ test "a ring or a link from before children had serials opens as it was"
   ring = `{"rhyme":"one two","children":[{"name":"Pip","note":61,"look":5},`
     + `{"name":"Quin","note":83,"look":0}],"favorite":1}`
   tab = if each(false, true) { open_tab("/?ring={ring}") } else { open_saved_text(ring) }
-  expect ring_of(tab) == ("one two", ["Pip sings C♯4", "Quin sings B5"], ["Quin"])
+  expect ring_of(tab)
+    == Ring { rhyme: "one two", names: ["Pip", "Quin"], notes: ["C♯4", "B5"], crowned: "Quin" }
 }
-
-// These three have the looks of Ada, Bo and Cleo.
-const pips_ring = `/?ring={"rhyme":"one two","children":[{"name":"Pip","note":61,"look":0},`
-  + `{"name":"Quin","note":63,"look":1},{"name":"Rae","note":66,"look":2}],"favorite":2}`
 
 fn make_my_own(tab: BrowserTab) {
   tab.click("Make this my own")
@@ -441,8 +399,12 @@ test "on yes, a ring from a link becomes my own and its count goes on" with Choi
   make_my_own(tab)
   expect_three_taps_of_pips_ring(tab)
   expect tab.address() == "/" and not tab.is_visible("Make this my own")
-  expect ring_of(open_tab("/"))
-    == ("one two", ["Pip sings C♯4", "Quin sings D♯4", "Rae sings F♯4"], ["Rae"])
+  expect ring_of(open_tab("/")) == Ring {
+    rhyme: "one two",
+    names: ["Pip", "Quin", "Rae"],
+    notes: ["C♯4", "D♯4", "F♯4"],
+    crowned: "Rae",
+  }
 }
 
 test "a tap from before Make this my own can be taken back" with Choir = SilentChoir {} {
@@ -471,16 +433,16 @@ test "on no, nothing changes" with Choir = SilentChoir {} {
 test "an edit to a ring from a link is saved only on yes, and so is each one after that"
     with Choir = SilentChoir {} {
   set_time_limit(2m)
-  change = Edit.all[each(0..Edit.all.size)]
+  kind = each(0..bos_edits.size)
   tab = open_friends_ring()
   stored = saved_text(tab)
-  make_edit(tab, change, "Bo", "B4")
+  make_edit(tab, bos_edits[kind])
   expect saved_text(tab) == stored
   edited = ring_of(tab)
   watcher = open_tab("/")
   make_my_own(tab)
   expect ring_of(tab) == edited and ring_of(watcher) == edited
-  make_edit(tab, change, "Dev", "B5")
+  make_edit(tab, devs_edits[kind])
   expect ring_of(tab) != edited and ring_of(watcher) == ring_of(tab)
 }
 
@@ -491,7 +453,7 @@ test "no edit for a child of the ring that was replaced lands on the new one"
   tab = open_tab(pips_ring)
   before = ring_of(tab)
   make_my_own(tab)
-  make_edit(counting, each(Edit.name, Edit.note, Edit.favorite, Edit.remove_child), "Bo", "B5")
+  make_edit(counting, each_of(edits_of_child("Bo", "B5")))
   expect ring_of(tab) == before
 }
 
@@ -563,17 +525,6 @@ test "a rhyme that's used again wins, and the count goes on" with Choir = Silent
   }
 }
 
-data Shown { rhyme: Text, names: List<Text>, notes: List<Text>, crowned: List<Text> }
-
-fn shown_in(tab: BrowserTab) -> Shown {
-  Shown {
-    rhyme: lyrics(tab),
-    names: tab.texts(css(".child .name")),
-    notes: tab.texts(css(".child .note")),
-    crowned: tab.texts(css(".child:has(.crown) .name")),
-  }
-}
-
 // There's little to choose from, so a tab often chooses what it already shows. A third tab only
 // watches what's saved.
 test "of two tabs' choices the later is saved whole, and all else stays"
@@ -582,67 +533,65 @@ test "of two tabs' choices the later is saved whole, and all else stays"
   watcher = open_small_ring()
   use_rhyme(watcher, "one two")
   tabs = [open_tab("/"), open_tab("/")]
-  var rng = random.new(each(0..4)), expected = shown_in(watcher), crowned_seat: Int? = 0
+  var rng = random.new(each(0..4)), expected = ring_of(watcher), crowned_seat: Int? = 0
   for _ in 0..40 {
     (tab, seat, is_first) = (tabs[rng.below(2)], rng.below(2), rng.below(2) == 0)
     for counting in tabs {
       if counting.is_enabled("Add a child") { counting.press_in("Sound", "f") }
     }
 
-    before = shown_in(tab)
-    tab.press_in("{before.names[seat]}, {before.notes[seat]}", "enter")
+    child = name_list(tab)[seat]
     match rng.below(7) {
       0 => {
         expected.rhyme = if is_first { "one two" } else { "three four" }
-        use_rhyme(tab, expected.rhyme)
+        make_edit(tab, :rhyme(expected.rhyme))
       }
       1 => {
         expected.names[seat] = if is_first { "{seat}" } else { "{seat + 2}" }
-        tab.type("Name", expected.names[seat])
+        make_edit(tab, :name(child, expected.names[seat]))
       }
       2 => {
         expected.notes[seat] = if is_first { "C4" } else { "D4" }
-        tab.click(expected.notes[seat])
+        make_edit(tab, :note(child, expected.notes[seat]))
       }
       3 => {
-        tab.click(if is_first { "Do re mi" } else { "Lullaby" })
-        expected.notes = shown_in(tab).notes
+        make_edit(tab, :tuning(if is_first { "Do re mi" } else { "Lullaby" }))
+        expected.notes = note_list(tab)
       }
       4 => if tab.is_visible("My notes") {
-        tab.click("My notes")
-        expected.notes = shown_in(tab).notes
+        make_edit(tab, :my_notes)
+        expected.notes = note_list(tab)
       }
       5 => {
-        tab.click("Favorite {before.names[seat]}")
-        crowned_seat = if shown_in(tab).crowned.is_empty() { none } else { seat }
+        make_edit(tab, :favorite(child))
+        crowned_seat = if crowned(tab).is_empty() { none } else { seat }
       }
       else => tab.click("Start over")
     }
 
-    expected.crowned = if crowned_seat is some(at) { [expected.names[at]] } else { [] }
-    expect shown_in(watcher) == expected
+    expected.crowned = if crowned_seat is some(at) { expected.names[at] } else { "" }
+    expect ring_of(watcher) == expected
   }
 }
 
 test "a choice wins again, though its tab still shows it" with Choir = SilentChoir {} {
   set_time_limit(2m)
-  kind = each("rhyme", "name", "note", "tuning")
+  (mine, theirs) = each<(Edit, Edit)>(
+    (:rhyme("one two"), :rhyme("three four")),
+    (:name("Z", "Z"), :name("Z", "P")),
+    (:note("Z", "B4"), :note("Z", "B5")),
+    (:tuning("Do re mi"), :tuning("Lullaby")),
+  )
   tab = open_small_ring()
-  choose(tab, kind, is_first: true)
-  chosen = shown_in(tab)
-  leave_behind(tab, each(false, true), other => choose(other, kind, is_first: false))
-  expect shown_in(open_tab("/")) != chosen
-  choose(tab, kind, is_first: true)
-  expect shown_in(open_tab("/")) == chosen
-}
 
-fn choose(tab: BrowserTab, kind: Str, is_first: Bool = true) {
-  match kind {
-    "rhyme" => use_rhyme(tab, if is_first { "one two" } else { "three four" })
-    "name" => tab.type("Name", if is_first { "Z" } else { "P" })
-    "note" => tab.click(if is_first { "B4" } else { "B5" })
-    else => tab.click(if is_first { "Do re mi" } else { "Lullaby" })
-  }
+  // A name is typed a key at a time, so only one of a single letter is typed again with no change.
+  make_edit(tab, :name("Ada", "Z"))
+  make_edit(tab, mine)
+  chosen = ring_of(tab)
+  leave_behind(tab, each(false, true), other => make_edit(other, theirs))
+  expect ring_of(open_tab("/")) != chosen
+  make_edit(tab, mine)
+  expect ring_of(open_tab("/")) == chosen
 }
 
 test "a later tuning gives each child the note that its tab showed, and a newcomer keeps theirs"
@@ -651,20 +600,20 @@ test "a later tuning gives each child the note that its tab showed, and a newcom
   tab = open_small_ring()
   leave_behind(tab, false, other => {
     other.click("Lullaby")
-    make_edit(other, :remove_child, "Bo", "B4")
-    make_edit(other, :add_child, "Dev", "B5")
+    make_edit(other, :remove_child("Bo"))
+    make_edit(other, :add_child("Pal B5", "B5"))
   })
 
   tab.click("Do re mi")
   tab.click("Start over")
-  expect shown_in(tab).names == ["Ada", "Cleo", "Dev", "Pal B5"] and shirts(tab) == "C4 E4 F4 B5"
+  expect name_list(tab) == ["Ada", "Cleo", "Dev", "Pal B5"] and shirts(tab) == "C4 E4 F4 B5"
 }
 
 test "My notes in a frozen tab gives the newest of them whole" with Choir = SilentChoir {} {
   tab = open_small_ring()
   tab.click("B5")
   tab.click("Lullaby")
-  leave_behind(tab, true, other => make_edit(other, :note, "Bo", "C6"))
+  leave_behind(tab, true, other => make_edit(other, :note("Bo", "C6")))
   tab.click("My notes")
   expect shirts(tab) == "D4 C6 F4 C5" and shirts(open_tab("/")) == shirts(tab)
 }
