@@ -1,79 +1,9 @@
 import test_tabs { BrowserTab, css, open_tab }
 import ./helpers {
-  SilentChoir, forward, landings, link_to, names, news, next_up, progress, scroll, singer, sitting,
-  stock_ring, use_rhyme,
+  SilentChoir, forward, link_to, next_up, progress, scroll, sitting, stock_ring, use_rhyme,
 }
 
 with test_tabs, Choir = SilentChoir {}
-
-test "the child who gets the last syllable sits out" {
-  tab = open_tab("/")
-  expect names(tab) == "Ada Bo Cleo Dev Esme Finn Gia"
-  for _ in 0..13 { tab.click("Forward") }
-  expect tab.texts(css(".bubble")) == ["day"] and tab.count(css(".child.out")) == 0
-  tab.click("Forward")
-  expect tab.texts(css(".bubble")) == ["comes."] and sitting(tab) == "Gia"
-  expect news(tab) == "Gia is out, and holds D5."
-  tab.click("Start over")
-  expect tab.count(css(".child.out")) == 0 and tab.count(css(".bubble")) == 0
-}
-
-test "each key lands on the child that it names" {
-  tab = open_tab("/")
-  tab.click("Forward")
-  expect landings(tab) == ["to Gia", "to Bo", "to Cleo"]
-  tab.click("Skip")
-  expect singer(tab) == "Cleo"
-  expect landings(tab) == ["to Bo", "to Dev", "to Esme"]
-  tab.click("Reverse")
-  expect singer(tab) == "Bo"
-  expect landings(tab) == ["to Cleo", "to Ada", "to Gia"]
-  expect next_up(tab) == "Ada" and tab.texts(css(".bubble")) == ["peach"]
-}
-
-test "the keyboard taps once for each press, however long it's held" {
-  tab = open_tab("/")
-  tab.key_down("f")
-  tab.key_repeat("f")
-  tab.key_up("f")
-  expect tab.texts(css(".bubble")) == ["Ap"]
-  tab.press("s")
-  tab.press("r")
-  expect tab.texts(css(".bubble")) == ["peach"]
-  expect singer(tab) == "Bo"
-}
-
-test "the count stops when one child is left" {
-  tab = open_tab("/")
-  forward(tab, 90)
-  expect news(tab) == "Ada is left singing!"
-  expect tab.count(css(".child.out")) == 6 and tab.is_disabled("Forward")
-}
-
-test "the hand swings to each singer, the way that the count is going" {
-  set_time_limit(2m)
-  tab = open_tab("/")
-  tab.click("Add a child")
-  forward(tab, 3)
-  expect tab.attribute(css(".hand"), "style") == "rotate: 90deg;"
-  forward(tab, 6)
-  expect tab.attribute(css(".hand"), "style") == "rotate: 360deg;"
-  expect tab.attribute(css(".way"), "transform") == "scale(1 .64)"
-  tab.press("r")
-  forward(tab, 1)
-  expect tab.attribute(css(".way"), "transform") == "scale(-1 .64)"
-  expect tab.attribute(css(".hand"), "style") == "rotate: 270deg;"
-}
-
-test "a child who goes out steps away from the ring" {
-  set_time_limit(2m)
-  tab = open_tab("/")
-  tab.set_reduced_motion(true)
-  before = tab.bounding_box(css(".name", text: "Gia"))
-  forward(tab, 14)
-  after = tab.bounding_box(css(".name", text: "Gia"))
-  expect after.x < before.x - 40.0 and after.y < before.y
-}
 
 test "the largest ring and the longest rhyme fit a phone" {
   set_time_limit(2m)

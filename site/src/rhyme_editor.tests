@@ -1,8 +1,8 @@
 import test_tabs { BrowserTab, css, open_tab }
 import ./choir { Choir }
 import ./helpers {
-  SilentChoir, copy_link, forward, link_to, lyrics, open_saved, own_rhyme, stock_ring, use_classic,
-  use_rhyme,
+  SilentChoir, copy_link, forward, link_to, lyrics, open_saved, own_rhyme, progress, stock_ring,
+  use_classic, use_rhyme,
 }
 
 with test_tabs
@@ -11,6 +11,34 @@ fn open_editor() -> BrowserTab {
   tab = open_tab("/")
   tab.click("Change rhyme")
   tab
+}
+
+test "typing taps no keys, and a rhyme that's abandoned leaves the count alone"
+    with Choir = SilentChoir {} {
+  tab = open_tab("/")
+  forward(tab, 2)
+  tab.click("Change rhyme")
+  expect tab.is_visible("A new rhyme starts the count over.")
+  tab.type("Your rhyme", "fer-ris fair")
+  expect tab.texts(css(".piece")) == ["fer", "ris", "fair"] and tab.is_visible("3 syllables")
+  tab.type("Your rhyme", " - ")
+  expect tab.is_visible("Type at least one syllable.") and tab.is_disabled("Use this rhyme")
+  tab.click("Cancel")
+  expect progress(tab) == "Verse 1 of 6 · 2 of 14 sung"
+  tab.click("Change rhyme")
+  expect tab.value("Your rhyme").starts_with("Ap-ples")
+  tab.click("Use this rhyme")
+  expect progress(tab) == "Verse 1 of 6 · 2 of 14 sung"
+}
+
+test "a classic rhyme starts the count over" with Choir = SilentChoir {} {
+  tab = open_tab("/")
+  forward(tab, 15)
+  tab.click("Change rhyme")
+  tab.click("Ip dip")
+  tab.click("Use this rhyme")
+  expect progress(tab) == "Verse 1 of 6 · 0 of 8 sung"
+  expect tab.count(css(".child.out")) == 0
 }
 
 test "what has been typed can be had back after a look at the classics" {

@@ -1,5 +1,5 @@
-// Measures the picture in Chromium, for every size of ring.
-import test_tabs { BoundingBox, BrowserTab, css }
+// Measures the picture in Chromium.
+import test_tabs { BoundingBox, BrowserTab, css, open_tab }
 import ./choir { Choir }
 import ./game { Look, Setup }
 import ./helpers { SilentChoir, forward, open_saved, use_rhyme }
@@ -90,4 +90,29 @@ test "the widest bubble leaves the hand in sight, whoever sings" {
     forward(tab, 1)
     expect not tab.bounding_box(css(".bubble")).overlaps(tab.bounding_box(css(".glove")))
   }
+}
+
+test "the hand swings to each singer, the way that the count is going" {
+  set_time_limit(2m)
+  tab = open_tab("/")
+  tab.click("Add a child")
+  forward(tab, 3)
+  expect tab.attribute(css(".hand"), "style") == "rotate: 90deg;"
+  forward(tab, 6)
+  expect tab.attribute(css(".hand"), "style") == "rotate: 360deg;"
+  expect tab.attribute(css(".way"), "transform") == "scale(1 .64)"
+  tab.press("r")
+  forward(tab, 1)
+  expect tab.attribute(css(".way"), "transform") == "scale(-1 .64)"
+  expect tab.attribute(css(".hand"), "style") == "rotate: 270deg;"
+}
+
+test "a child who goes out steps away from the ring" {
+  set_time_limit(2m)
+  tab = open_tab("/")
+  tab.set_reduced_motion(true)
+  before = tab.bounding_box(css(".name", text: "Gia"))
+  forward(tab, 14)
+  after = tab.bounding_box(css(".name", text: "Gia"))
+  expect after.x < before.x - 40.0 and after.y < before.y
 }
