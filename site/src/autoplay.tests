@@ -1,8 +1,8 @@
 import test_tabs { BrowserTab, css, open_tab, role, wait }
 import ./choir { Choir }
 import ./helpers {
-  SilentChoir, copy_link, forward, melody, news, outs, progress, saved_text, singer, tricks, tune,
-  use_rhyme,
+  SilentChoir, copy_link, forward, link_to, melody, news, outs, progress, saved_text, singer,
+  stock_ring, tricks, tune, use_rhyme,
 }
 
 with test_tabs, Choir = SilentChoir {}
@@ -21,6 +21,20 @@ test "it keeps the tempo, and a skip takes the place of a beat" {
   tab.click("Pause")
   wait(5s)
   expect melody() == "C4 E4 G4 C5 E5"
+}
+
+test "it takes a breath between lines, and a longer one between verses" {
+  tab = open_tab("/")
+  use_rhyme(tab, "one two\nthree")
+  tab.click("Sing it for me")
+  times = [0ms, 300ms, 900ms, 1800ms, 2100ms]
+  expect Choir.sing.calls.size == 1
+  for sung in 1..times.size {
+    wait(times[sung] - times[sung - 1] - 1ms)
+    expect Choir.sing.calls.size == sung
+    wait(1ms)
+    expect Choir.sing.calls.size == sung + 1
+  }
 }
 
 test "it stops at the end, and can be asked to sing again" {
@@ -45,6 +59,18 @@ test "it stops when the player turns to something else" {
 
   wait(5s)
   expect Choir.sing.calls.size == 1
+}
+
+test "it stops when the page goes from one ring to another" {
+  tab = open_tab(link_to(stock_ring(5, "la ".repeat(8))))
+  tab.click("Sing it for me")
+  tab.click("Back to my own ring")
+  wait(3s)
+  expect progress(tab) == "Verse 1 of 6 · 0 of 14 sung" and tab.is_visible("Sing it for me")
+  tab.click("Sing it for me")
+  tab.back()
+  wait(3s)
+  expect progress(tab) == "Verse 1 of 4 · 0 of 8 sung"
 }
 
 fn news_at_the_end(tab: BrowserTab) -> Text {

@@ -1,8 +1,9 @@
 import random
 import test_tabs { css, open_tab }
 import ./choir { Choir }
-import ./helpers { SilentChoir, copy_link, lyrics, saved_text, use_rhyme }
-import ./saving_helpers { bos_edits, devs_edits, make_edit, open_friends_ring, ring_of }
+import ./game { Setup }
+import ./helpers { SilentChoir, copy_link, link_to, lyrics, saved_text, stock_ring, use_rhyme }
+import ./saving_helpers { bos_edits, devs_edits, make_edit, open_friends_ring, pips_ring, ring_of }
 
 with test_tabs, Choir = SilentChoir {}
 
@@ -40,6 +41,24 @@ test "a damaged link says so" {
   tab = open_tab("/?ring=%7Boops")
   expect tab.is_visible("That link is damaged, so here's your own ring.")
   expect tab.count(css(".child")) == 7
+}
+
+test "a link that breaks a limit gives way to my own ring" {
+  tab = open_tab("/")
+  use_rhyme(tab, "my own rhyme")
+  largest = stock_ring(12, "la")
+  for link in [
+    link_to(Setup { ..largest, children: largest.children + largest.children[..1] }),
+    link_to(stock_ring(1, "la")),
+    link_to(stock_ring(2, "la ".repeat(121))),
+    // C6 is 84.
+    pips_ring.replace(`"note":61`, `"note":85`),
+  ] {
+    tab.visit(link)
+    expect tab.is_visible("That link is damaged, so here's your own ring.")
+    expect tab.count(css(".child")) == 7 and lyrics(tab) == "my own rhyme"
+    expect tab.address() == "/" and not tab.is_visible("Make this my own")
+  }
 }
 
 // Going between a link's ring and the player's own.

@@ -41,6 +41,20 @@ test "a classic rhyme starts the count over" with Choir = SilentChoir {} {
   expect tab.count(css(".child.out")) == 0
 }
 
+test "a rhyme has at most 120 syllables and 2,000 bytes" {
+  tab = open_editor()
+  for (source, said, is_allowed) in [
+    ("la ".repeat(121), "That's 121 syllables, and the most is 120.", false),
+    ("la ".repeat(120), "120 syllables", true),
+    ("a".repeat(2001), "That's too much text for a counting rhyme.", false),
+    ("a".repeat(2000), "1 syllable", true),
+  ] {
+    tab.type("Your rhyme", "")
+    tab.paste("Your rhyme", source)
+    expect tab.texts(css(".tally")) == [said] and tab.is_enabled("Use this rhyme") == is_allowed
+  }
+}
+
 test "what has been typed can be had back after a look at the classics" {
   tab = open_editor()
   tab.type("Your rhyme", "my long work")

@@ -43,6 +43,19 @@ test "typing a name taps no keys, until Enter gives them back" {
   expect tab.value("Name") == "Ada"
 }
 
+test "an empty name falls back on the stock one, and a long one stops at 12 characters" {
+  tab = open_tab("/")
+  tab.click("Bo, E4")
+  tab.type("Name", "")
+  expect names(tab) == "Ada Bo Cleo Dev Esme Finn Gia"
+  tab.reload()
+  tab.click("Bo, E4")
+  expect tab.value("Name") == "" and tab.attribute("Name", "placeholder") == "Bo"
+  tab.type("Name", "Mary-Elizabeth")
+  expect tab.value("Name") == "Mary-Elizabe" and tab.is_visible("Mary-Elizabe, E4")
+  expect progress(tab) == "Verse 1 of 6 · 0 of 14 sung"
+}
+
 test "the count can start from any child" {
   tab = open_tab("/")
   tab.click("Esme, C5")

@@ -2,7 +2,7 @@
 import test_tabs { BoundingBox, BrowserTab, css, open_tab }
 import ./choir { Choir }
 import ./game { Look, Setup }
-import ./helpers { SilentChoir, forward, open_saved, use_rhyme }
+import ./helpers { SilentChoir, flagged, forward, open_saved, use_rhyme }
 
 with test_tabs, Choir = SilentChoir {}
 
@@ -115,4 +115,16 @@ test "a child who goes out steps away from the ring" {
   forward(tab, 14)
   after = tab.bounding_box(css(".name", text: "Gia"))
   expect after.x < before.x - 40.0 and after.y < before.y
+}
+
+test "the flag says start until the count has begun, and then here" {
+  tab = open_tab("/")
+  for (control, holder, word) in [
+    ("Favorite Dev", "Dev", "start"),
+    ("Forward", "Esme", "here"),
+    ("Take back", "Dev", "start"),
+  ] {
+    tab.click(control)
+    expect flagged(tab) == holder and tab.texts(css(".flag")) == [word]
+  }
 }

@@ -136,6 +136,22 @@ test "picking a favorite during a count keeps a name that was typed in another t
   expect crowned(first) == "Dev"
 }
 
+test "a child who is added in each of two tabs gets their own look and note" {
+  first = open_tab("/")
+  use_rhyme(first, "la")
+  forward(first, 6)
+  second = open_tab("/")
+  second.click("Add a child")
+  expect second.is_visible("Hugo, G5")
+  first.click("Add a child")
+  for tab in [first, second] {
+    expect names(tab) == "Ada Bo Cleo Dev Esme Finn Gia Isla Hugo"
+    expect shirts(tab) == "C4 E4 G4 A4 C5 E5 D5 D4 G5"
+  }
+
+  expect first.value("Name") == "Isla"
+}
+
 // Each tab seats its own newcomer last, so two newcomers may stand in either order.
 fn sorted_by_name(ring: Ring) -> Ring {
   children = List.filled_by(ring.names.size, seat => (ring.names[seat], ring.notes[seat])).sorted()
