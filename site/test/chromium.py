@@ -9,6 +9,9 @@ import subprocess
 import tempfile
 import threading
 
+# The page's tasks may run as late as the next frame.
+SETTLE = "new Promise(done => requestAnimationFrame(() => setTimeout(done)))"
+
 
 class QuietHandler(http.server.SimpleHTTPRequestHandler):
     def log_message(self, *_):
@@ -100,6 +103,17 @@ class Tab:
         )
         assert "exceptionDetails" not in reply, reply["exceptionDetails"]["text"]
         return reply["result"].get("value")
+
+    def read(self, expression):
+        """Lets the page catch up first."""
+        return self.run(f"{SETTLE}.then(() => {expression})")
+
+    def texts(self, selector):
+        return self.read(f"[...document.querySelectorAll('{selector}')].map(it => it.textContent)")
+
+    def wait_for(self, selector):
+        while not self.texts(selector):
+            pass
 
     def close(self):
         self.browser.call("Target.closeTarget", targetId=self.target)

@@ -1,13 +1,10 @@
 #!/usr/bin/env python3
 """Presses keys on the built page as other keyboards do. A page test can't say where a key is."""
-import os
-import signal
 import sys
 
 sys.dont_write_bytecode = True
-import chromium
+import harness
 
-SETTLE = "new Promise(done => requestAnimationFrame(() => setTimeout(done)))"
 ALT, CTRL, META, SHIFT = 1, 2, 4, 8
 
 # Each keyboard has what it types in these places.
@@ -30,14 +27,9 @@ LATIN = {
 
 
 class Page:
-    def __init__(self, browser, site):
-        self.tab = chromium.Tab(browser, site, "")
-        while not self.texts(".keys"):
-            pass
-
-    def texts(self, selector):
-        found = f"[...document.querySelectorAll('{selector}')]"
-        return self.tab.run(f"{SETTLE}.then(() => {found}.map(it => it.textContent))")
+    def __init__(self, site):
+        self.tab = site.open()
+        self.texts = self.tab.texts
 
     def press(self, typed, place, **more):
         """`place` is the letter that a US keyboard has there."""
@@ -56,21 +48,24 @@ class Page:
         return {"Bo": "f", "Cleo": "s", "Gia": "r", "": "b", "Ada": None}[singer]
 
 
-def russian_keys_sing(page):
+def russian_keys_sing(site):
+    page = Page(site)
     for typed, place, singer in [("а", "F", "Ada"), ("ы", "S", "Cleo"), ("к", "R", "Bo")]:
         page.press(typed, place)
         singing = page.texts(".child:has(.singing) .name")
         assert singing == [singer], f"{typed} should have {singer} sing, and has {singing}"
 
 
-def a_russian_key_takes_back_one_tap(page):
+def a_russian_key_takes_back_one_tap(site):
+    page = Page(site)
     for _ in range(4):
         page.press("а", "F")
     page.press("и", "B")
     assert page.texts(".progress") == ["Verse 1 of 6 · 3 of 14 sung"], page.texts(".progress")
 
 
-def the_keys_work_once_take_back_is_disabled_under_the_focus(page):
+def the_keys_work_once_take_back_is_disabled_under_the_focus(site):
+    page = Page(site)
     page.press("f", "F")
     page.tab.run("document.querySelector('.take-back').focus()")
     page.press("b", "B")
@@ -79,7 +74,8 @@ def the_keys_work_once_take_back_is_disabled_under_the_focus(page):
     assert page.texts(".child:has(.singing) .name") == ["Bo"], "S didn't tap"
 
 
-def a_latin_letter_decides_and_otherwise_its_place(page):
+def a_latin_letter_decides_and_otherwise_its_place(site):
+    page = Page(site)
     for name, keys in (OTHER_SCRIPTS | LATIN).items():
         for typed, place in zip(keys, PLACES, strict=True):
             letter = typed if name in LATIN else place.lower()
@@ -87,7 +83,8 @@ def a_latin_letter_decides_and_otherwise_its_place(page):
             assert tapped == expected, f"{typed} on {name} taps {tapped}, and not {expected}"
 
 
-def capitals_modifiers_and_repeats_do_as_on_a_us_keyboard(page):
+def capitals_modifiers_and_repeats_do_as_on_a_us_keyboard(site):
+    page = Page(site)
     presses = [{"modifiers": held} for held in [0, ALT, CTRL, META, SHIFT]] + [{"autoRepeat": True}]
     for more in presses:
         for greek, latin, place in ["φfF", "ΦFF", "βbB", "ΒBB"]:
@@ -95,7 +92,8 @@ def capitals_modifiers_and_repeats_do_as_on_a_us_keyboard(page):
             assert page.tap_of(greek, place, **more) == expected, (greek, more)
 
 
-def typing_in_a_field_taps_nothing(page):
+def typing_in_a_field_taps_nothing(site):
+    page = Page(site)
     page.tab.run("document.querySelector('[aria-label=Name]').select()")
     for typed, place in zip("аыкφσρ", "FSRFSR"):
         page.press(typed, place)
@@ -103,7 +101,8 @@ def typing_in_a_field_taps_nothing(page):
     assert not page.texts(".singing"), "somebody sang"
 
 
-def typing_in_a_field_takes_nothing_back(page):
+def typing_in_a_field_takes_nothing_back(site):
+    page = Page(site)
     page.press("f", "F")
     page.tab.run("document.querySelector('[aria-label=Name]').select()")
     for typed in "иβ":
@@ -111,29 +110,13 @@ def typing_in_a_field_takes_nothing_back(page):
     assert page.texts(".child:has(.singing) .name") == ["иβ"], "the tap was taken back"
 
 
-def main():
-    signal.signal(signal.SIGALRM, lambda *_: sys.exit("The page didn't finish in five minutes."))
-    signal.alarm(300)
-    failures = 0
-    with chromium.serve(os.environ["SITE"]) as site, chromium.launch() as browser:
-        for scene in [
-            russian_keys_sing,
-            a_russian_key_takes_back_one_tap,
-            the_keys_work_once_take_back_is_disabled_under_the_focus,
-            a_latin_letter_decides_and_otherwise_its_place,
-            capitals_modifiers_and_repeats_do_as_on_a_us_keyboard,
-            typing_in_a_field_taps_nothing,  # These two rename Ada, so they come last.
-            typing_in_a_field_takes_nothing_back,
-        ]:
-            page = Page(browser, site)
-            try:
-                scene(page)
-            except AssertionError as problem:
-                failures += 1
-                print(f"FAILED: {scene.__name__.replace('_', ' ')}: {problem}")
-            page.tab.close()
-    return 1 if failures else 0
-
-
 if __name__ == "__main__":
-    sys.exit(main())
+    harness.run(
+        russian_keys_sing,
+        a_russian_key_takes_back_one_tap,
+        the_keys_work_once_take_back_is_disabled_under_the_focus,
+        a_latin_letter_decides_and_otherwise_its_place,
+        capitals_modifiers_and_repeats_do_as_on_a_us_keyboard,
+        typing_in_a_field_taps_nothing,  # These two rename Ada, so they come last.
+        typing_in_a_field_takes_nothing_back,
+    )

@@ -1,16 +1,14 @@
 #!/usr/bin/env python3
 """Plays the built page in Chromium, records what reaches the speakers, and checks its pitches."""
 import cmath
+import functools
 import json
 import math
-import os
 import pathlib
-import signal
 import sys
-import urllib.parse
 
 sys.dont_write_bytecode = True
-import chromium
+import harness
 
 RATE = 44100
 WINDOW = 8192  # Each check listens to this many samples, which is about a fifth of a second.
@@ -73,14 +71,12 @@ def check_side(channels, side):
 class Page:
     """A recording can't be read until it ends, so `expect` only notes what to check then."""
 
-    def __init__(self, browser, site, rhyme, notes, seconds):
+    def __init__(self, site, rhyme, notes, seconds):
         children = [{"name": "", "note": NOTES[note], "look": i} for i, note in enumerate(notes)]
-        query = urllib.parse.urlencode({"ring": json.dumps({"rhyme": rhyme, "children": children})})
+        ring = {"rhyme": rhyme, "children": children}
         ear = pathlib.Path(__file__).with_name("ear.js").read_text()
-        self.tab = chromium.Tab(browser, f"{site}?{query}", f"{ear}\near.length = {seconds};")
+        self.tab = site.open(ring, first_script=f"{ear}\near.length = {seconds};")
         self.expected = []
-        while not self.tab.run("ear.settle().then(() => !!document.querySelector('.keys'))"):
-            pass
 
     def click(self, *labels):
         for label in labels:
@@ -107,8 +103,8 @@ class Page:
                 raise AssertionError(f"at {seconds:.1f} s, {problem}") from None
 
 
-def each_note_is_in_tune_and_dies_away(open_page):
-    page = open_page("la", ["C4", "C4"], seconds=100)
+def each_note_is_in_tune_and_dies_away(site):
+    page = Page(site, "la", ["C4", "C4"], seconds=100)
     for note in NOTES:
         page.click(note)
         page.expect(note, after=0.3)
@@ -116,8 +112,8 @@ def each_note_is_in_tune_and_dies_away(open_page):
     return page
 
 
-def each_key_sounds_its_child_from_their_side(open_page):
-    page = open_page("Six two peach more go", ["C4", "F♯4", "A4", "D♯5"], seconds=20)
+def each_key_sounds_its_child_from_their_side(site):
+    page = Page(site, "Six two peach more go", ["C4", "F♯4", "A4", "D♯5"], seconds=20)
     taps = [("Forward", "C4", None), ("Forward", "F♯4", "right"), ("Skip", "D♯5", "left")]
     for key, note, side in taps + [("Reverse", "A4", None)]:
         page.click(key)
@@ -126,8 +122,8 @@ def each_key_sounds_its_child_from_their_side(open_page):
     return page
 
 
-def a_syllable_cuts_short_the_one_before(open_page):
-    page = open_page("la la la", ["C4", "F♯4"], seconds=1)
+def a_syllable_cuts_short_the_one_before(site):
+    page = Page(site, "la la la", ["C4", "F♯4"], seconds=1)
     page.click("Forward")
     page.tab.run("ear.record(0.02)")
     page.click("Forward")
@@ -135,8 +131,8 @@ def a_syllable_cuts_short_the_one_before(open_page):
     return page
 
 
-def the_chord_grows_and_holds_until_it_is_released(open_page):
-    page = open_page("la la", ["C4", "F♯4", "A4", "D♯5"], seconds=50)
+def the_chord_grows_and_holds_until_it_is_released(site):
+    page = Page(site, "la la", ["C4", "F♯4", "A4", "D♯5"], seconds=50)
     page.click("Forward", "Forward")
     page.expect("F♯4", after=ECHO)
     page.click("Forward")
@@ -155,8 +151,8 @@ def the_chord_grows_and_holds_until_it_is_released(open_page):
     return page
 
 
-def taking_back_ends_the_syllable_and_leaves_the_chord(open_page):
-    page = open_page("la la", ["C4", "F♯4", "A4", "D♯5"], seconds=10)
+def taking_back_ends_the_syllable_and_leaves_the_chord(site):
+    page = Page(site, "la la", ["C4", "F♯4", "A4", "D♯5"], seconds=10)
     page.click("Forward", "Forward")
     page.expect("F♯4", after=ECHO)
     page.click("Forward", "Take back")
@@ -165,9 +161,9 @@ def taking_back_ends_the_syllable_and_leaves_the_chord(open_page):
     return page
 
 
-def the_largest_chord_has_every_note(open_page):
+def the_largest_chord_has_every_note(site):
     notes = list(NOTES)[6:18]
-    page = open_page("la la", notes, seconds=10)
+    page = Page(site, "la la", notes, seconds=10)
     page.click(*["Forward"] * 20)
     # Counting by twos leaves the first child and the ninth, and the ninth is next.
     chord = " ".join(notes[1:8] + notes[9:])
@@ -177,8 +173,8 @@ def the_largest_chord_has_every_note(open_page):
     return page
 
 
-def end_song(open_page):
-    page = open_page("la", ["C4", "F♯4", "A4"], seconds=15)
+def end_song(site):
+    page = Page(site, "la", ["C4", "F♯4", "A4"], seconds=15)
     page.click("Forward")
     page.expect("C4", after=ECHO)
     page.click("Forward")
@@ -187,23 +183,23 @@ def end_song(open_page):
     return page
 
 
-def the_last_child_sings_alone_and_then_stops(open_page):
-    page = end_song(open_page)
+def the_last_child_sings_alone_and_then_stops(site):
+    page = end_song(site)
     page.expect("A4", after=4)
     page.expect("", after=0.5 + ECHO)
     return page
 
 
-def starting_over_cuts_the_solo_short(open_page):
-    page = end_song(open_page)
+def starting_over_cuts_the_solo_short(site):
+    page = end_song(site)
     page.expect("A4", after=1.5)
     page.click("Start over")
     page.expect("", after=ECHO)
     return page
 
 
-def a_tap_wakes_sound_that_was_put_to_sleep(open_page):
-    page = open_page("la la la", ["C4", "F♯4"], seconds=5)
+def a_tap_wakes_sound_that_was_put_to_sleep(site):
+    page = Page(site, "la la la", ["C4", "F♯4"], seconds=5)
     page.click("Forward")
     page.expect("", after=ECHO)
     page.tab.run("ear.isAsleep = true")
@@ -212,11 +208,10 @@ def a_tap_wakes_sound_that_was_put_to_sleep(open_page):
     return page
 
 
-def the_first_key_press_is_heard_in_real_time(browser, site):
+def the_first_key_press_is_heard_in_real_time(site):
     """This has the browser's own AudioContext, which may start only after a real press."""
     meter = pathlib.Path(__file__).with_name("meter.js").read_text()
-    tab = chromium.Tab(browser, site, meter)
-    tab.run("meter.waitFor(() => document.querySelector('.keys'))")
+    tab = site.open(first_script=meter)
     assert tab.run("meter.isSoundBarred()"), "the browser allows sound before any press"
     for kind in ["keyDown", "keyUp"]:
         tab.call("Input.dispatchKeyEvent", type=kind, key="f", text="f")
@@ -224,32 +219,21 @@ def the_first_key_press_is_heard_in_real_time(browser, site):
     tab.close()
 
 
-def main():
-    signal.signal(signal.SIGALRM, lambda *_: sys.exit("The page didn't finish in five minutes."))
-    signal.alarm(300)
-    failures = 0
-    with chromium.serve(os.environ["SITE"]) as site, chromium.launch() as browser:
-        for scene in [
-            each_note_is_in_tune_and_dies_away,
-            each_key_sounds_its_child_from_their_side,
-            a_syllable_cuts_short_the_one_before,
-            the_chord_grows_and_holds_until_it_is_released,
-            taking_back_ends_the_syllable_and_leaves_the_chord,
-            the_largest_chord_has_every_note,
-            the_last_child_sings_alone_and_then_stops,
-            starting_over_cuts_the_solo_short,
-            a_tap_wakes_sound_that_was_put_to_sleep,
-        ]:
-            try:
-                page = scene(lambda *setup, seconds: Page(browser, site, *setup, seconds))
-                page.check()
-                page.tab.close()
-            except AssertionError as problem:
-                failures += 1
-                print(f"FAILED: {scene.__name__.replace('_', ' ')}: {problem}")
-        the_first_key_press_is_heard_in_real_time(browser, site)
-    return 1 if failures else 0
+def checked(scene):
+    """Has a scene go on to check the recording of the Page that it returns."""
+    return functools.wraps(scene)(lambda site: scene(site).check())
 
 
 if __name__ == "__main__":
-    sys.exit(main())
+    recorded = [
+        each_note_is_in_tune_and_dies_away,
+        each_key_sounds_its_child_from_their_side,
+        a_syllable_cuts_short_the_one_before,
+        the_chord_grows_and_holds_until_it_is_released,
+        taking_back_ends_the_syllable_and_leaves_the_chord,
+        the_largest_chord_has_every_note,
+        the_last_child_sings_alone_and_then_stops,
+        starting_over_cuts_the_solo_short,
+        a_tap_wakes_sound_that_was_put_to_sleep,
+    ]
+    harness.run(*map(checked, recorded), the_first_key_press_is_heard_in_real_time)

@@ -1,30 +1,24 @@
 #!/usr/bin/env python3
 """Touches the built page in real time. In a page test no touch is long, and no page glides."""
-import os
-import signal
 import sys
 import time
 
 sys.dont_write_bytecode = True
-import chromium
-
-SETTLE = "new Promise(done => requestAnimationFrame(() => setTimeout(done)))"
+import harness
 
 
 class Phone:
-    def __init__(self, browser, site):
-        self.tab = chromium.Tab(browser, site, "")
+    def __init__(self, site):
+        self.tab = site.open()
         screen = {"width": 390, "height": 780, "deviceScaleFactor": 1, "mobile": True}
         self.tab.call("Emulation.setDeviceMetricsOverride", **screen)
         self.tab.call("Emulation.setTouchEmulationEnabled", enabled=True, maxTouchPoints=5)
-        while not self.read("innerWidth == 390 && !!document.querySelector('.keys')"):
+        while not self.tab.read("innerWidth == 390"):
             pass
 
-    def read(self, expression):
-        return self.tab.run(f"{SETTLE}.then(() => {expression})")
-
     def middle_of(self, key):
-        box = self.read(f"document.querySelector('.key.{key}').getBoundingClientRect().toJSON()")
+        button = f"document.querySelector('.key.{key}')"
+        box = self.tab.read(f"{button}.getBoundingClientRect().toJSON()")
         return box["x"] + box["width"] / 2, box["y"] + box["height"] / 2
 
     def touch(self, kind, *spots, **more):
@@ -33,20 +27,22 @@ class Phone:
 
     def expect_sung(self, syllables):
         time.sleep(0.5)  # A click may come well after its touch.
-        progress = self.read("document.querySelector('.progress').textContent")
+        [progress] = self.tab.texts(".progress")
         assert progress == f"Verse 1 of 6 · {syllables} of 14 sung", progress
 
 
-def a_long_touch_is_one_tap(phone):
+def a_long_touch_is_one_tap(site):
+    phone = Phone(site)
     phone.touch("Start", phone.middle_of("forward"))
     time.sleep(1.2)
     phone.touch("End")
     phone.expect_sung(1)
 
 
-def a_swipe_from_the_keys_scrolls_and_taps_nothing(phone):
+def a_swipe_from_the_keys_scrolls_and_taps_nothing(site):
+    phone = Phone(site)
     for keys, rest in [(["forward"], 0), (["forward"], 1.2), (["forward", "skip"], 0)]:
-        spots, scrolled = [phone.middle_of(key) for key in keys], phone.read("scrollY")
+        spots, scrolled = [phone.middle_of(key) for key in keys], phone.tab.read("scrollY")
         phone.touch("Start", *spots)
         time.sleep(rest)
         for step in range(1, 7):
@@ -54,10 +50,11 @@ def a_swipe_from_the_keys_scrolls_and_taps_nothing(phone):
         time.sleep(0.3)
         phone.touch("End")
         phone.expect_sung(0)
-        assert phone.read("scrollY") > scrolled, "the page didn't scroll"
+        assert phone.tab.read("scrollY") > scrolled, "the page didn't scroll"
 
 
-def a_finger_that_stops_a_gliding_page_taps_nothing(phone):
+def a_finger_that_stops_a_gliding_page_taps_nothing(site):
+    phone = Phone(site)
     # The page has far to glide, and keeps the keys under the finger for all of it.
     phone.tab.run("""
         document.querySelector('main').style.paddingBottom = '50000px';
@@ -77,25 +74,9 @@ def a_finger_that_stops_a_gliding_page_taps_nothing(phone):
     phone.expect_sung(1)
 
 
-def main():
-    signal.signal(signal.SIGALRM, lambda *_: sys.exit("The page didn't finish in five minutes."))
-    signal.alarm(300)
-    failures = 0
-    with chromium.serve(os.environ["SITE"]) as site, chromium.launch() as browser:
-        for scene in [
-            a_long_touch_is_one_tap,
-            a_swipe_from_the_keys_scrolls_and_taps_nothing,
-            a_finger_that_stops_a_gliding_page_taps_nothing,
-        ]:
-            phone = Phone(browser, site)
-            try:
-                scene(phone)
-            except AssertionError as problem:
-                failures += 1
-                print(f"FAILED: {scene.__name__.replace('_', ' ')}: {problem}")
-            phone.tab.close()
-    return 1 if failures else 0
-
-
 if __name__ == "__main__":
-    sys.exit(main())
+    harness.run(
+        a_long_touch_is_one_tap,
+        a_swipe_from_the_keys_scrolls_and_taps_nothing,
+        a_finger_that_stops_a_gliding_page_taps_nothing,
+    )
