@@ -6,6 +6,7 @@ import ./autoplay { Transport }
 import ./choir { Choir }
 import ./count { Count }
 import ./cue { Cue }
+import ./edits
 import ./favorite { Favorite }
 import ./game { Game }
 import ./keys { Keys, TakeBackButton }
@@ -44,17 +45,19 @@ claim never uses autoplay.start except [autoplay.PlayButton]
 
 // So does a new rhyme, or a child who joins or leaves between counts.
 claim never uses Game.set_rhyme except [play.set_rhyme]
-claim never uses play.set_rhyme except [rhyme_editor.RhymeEditor]
+claim never uses play.set_rhyme except [edits.use_rhyme]
+claim never uses edits.use_rhyme except [rhyme_editor.RhymeEditor]
 claim never uses Game.add_child except [play.add_child]
-claim never uses play.add_child except [ring_editor.AddButton]
+claim never uses play.add_child except [edits.add_child]
+claim never uses edits.add_child except [ring_editor.AddButton]
 claim never uses Game.remove_child except [play.remove_child]
-claim never uses play.remove_child except [ring_editor.RemoveButton]
+claim never uses play.remove_child except [edits.remove_child]
+claim never uses edits.remove_child except [ring_editor.RemoveButton]
 
 // A whole game is made only from what's saved or linked, and replaces this one only in two ways.
 claim never uses Game.first except [saving.saved, saving.game_of]
 claim never uses Game.from except [saving.game_of, saving.linked_game]
-claim never uses play.load except [saving.switch_to]
-claim never uses saving.switch_to except [saving.follow_other_tab, saving.follow_address]
+claim never uses play.load except [saving.follow_other_tabs, saving.follow_address]
 claim never uses router.push except [Sharing]
 
 // Only the keys and autoplay use up syllables, and only two buttons move the hand without one.
@@ -75,29 +78,31 @@ claim never uses Choir.sing except [sound.sing]
 
 // The player's own ring is written in two places. A ring from a link never reaches the first, and
 // reaches the second only once she has said yes.
-claim never uses Storage.set except [saving.keep_as_own, saving.adopt]
-
-claim never uses saving.keep_as_own except [
-  saving.save,
-  saving.keep_rhyme,
-  saving.keep_name_of,
-  saving.keep_tuning_of,
-  saving.keep_note_of,
-  saving.restore_notes,
-]
-
+claim never uses Storage.set except [saving.write, saving.adopt]
 claim before saving.adopt() { dialog.confirm returned true }
 
-// A name or a note is chosen only where it's also saved, even if it changes nothing in this tab.
-claim never uses play.rename except [ring_editor.rename]
-claim never uses play.retune except [ring_editor.retune]
-claim never uses play.set_note except [ring_editor.pick_note]
-claim never uses play.restore_notes except [ring_editor.restore_notes]
+claim never uses saving.write except [
+  edits.use_rhyme,
+  edits.rename,
+  edits.pick_note,
+  edits.retune,
+  edits.restore_notes,
+  edits.set_favorite,
+  edits.add_child,
+  edits.remove_child,
+]
+
+// As with the rhyme and who is in the ring, these are edited only where they're also saved.
+claim never uses Game.rename except [edits.rename]
+claim never uses Game.set_note except [edits.pick_note]
+claim never uses Game.retune except [edits.retune]
+claim never uses Game.restore_notes except [edits.restore_notes]
+claim never uses Game.set_favorite except [edits.set_favorite, Game.from]
 
 // Apart from Make this my own, only the rhyme's dialog and the piano replace what's kept.
-claim never uses OwnRing.keep_rhyme except [rhyme_editor.RhymeEditor]
-claim never uses OwnRing.pick_note except [ring_editor.pick_note]
-claim never uses ring_editor.pick_note except [ring_editor.ChildEditor]
+claim never uses OwnRing.use_rhyme except [rhyme_editor.RhymeEditor]
+claim never uses OwnRing.pick_note except [edits.pick_note]
+claim never uses edits.pick_note except [ring_editor.ChildEditor]
 
 view Page() {
   <main style.min-height="calc(100dvh + {steady.room_to_scroll}px)" on.keydown={keys.hear(event)}>

@@ -1,6 +1,7 @@
 // Choosing a favorite, and the advice on where to start counting.
 import icons { Icon }
 import ./count { Seat }
+import ./edits
 import ./figure { Head }
 import ./game { Child }
 import ./notes
@@ -48,7 +49,7 @@ view Face(seat: Seat, child: Child) {
     style.--hue={notes.hue(child.note)}
     aria-label="Favorite {child.label()}"
     aria-pressed={@is_favorite}
-    on.click={play.set_favorite(if @is_favorite { none } else { seat })}
+    on.click={edits.set_favorite(seat, not @is_favorite)}
   >
     <svg viewBox="-36 -38 72 72" aria-hidden="true">
       <Head look={child.look} pose={if @is_out { :holding } else { :waiting }}/>

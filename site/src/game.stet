@@ -42,6 +42,9 @@ pub fn Child.label(self) -> Text {
   if typed.is_empty() { stock_names[@look] } else { typed }
 }
 
+// What's saved, and what goes in a link.
+pub data Setup is Json { rhyme: Text, children: List<Child>, favorite: Seat? = none }
+
 pub type Game {
   pub readonly rhyme: Rhyme,
   pub readonly children: List<Child>,
@@ -73,97 +76,6 @@ pub fn Game.first() -> Game {
   children = List.filled_by(7, seat => stock_child(Look(seat), Tuning.playground.notes[seat]))
   Game { count: Count(7, rhyme.length()), rhyme, children }
 }
-
-// What's saved, and what goes in a link.
-pub data Setup is Json { rhyme: Text, children: List<Child>, favorite: Seat? = none }
-
-// Takes on only what differs between `before` and `after`.
-pub fn Setup.with_changes(self, before: Setup, after: Setup) -> Setup {
-  claim if self == before { result == after }
-  claim result.rhyme == if after.rhyme == before.rhyme { @rhyme } else { after.rhyme }
-
-  // Whatever has been saved of a child stays, unless it's what was changed.
-  claim if self != before {
-    every child in @children {
-      match (before.child_with(child.id()), after.child_with(child.id())) {
-        (some(was), some(now)) => any kept in result.children {
-          kept.id() == child.id()
-            and kept.look == child.look
-            and kept.name == (if now.name == was.name { child.name } else { now.name })
-            and kept.note == (if now.note == was.note { child.note } else { now.note })
-        }
-        (some(_), none) => true
-        (none, _) => result.children.has(child)
-      }
-    }
-  }
-
-  // A crown that's given to a child who has left, or taken from one, leaves the favorite alone.
-  spec meant = if after.favorite_id() is none { before.favorite_id() } else { after.favorite_id() }
-  claim if meant is some(id) and before.child_with(id) is not none and @child_with(id) is none {
-    if result.children.any(child => @favorite_id() == child.id()) {
-      result.favorite_id() == @favorite_id()
-    } else {
-      result.favorite is none
-    }
-  }
-
-  // Two tabs' changes never add up to a ring that can't be played.
-  claim if RingSize.of(@children.size) is not none
-      and RingSize.of(after.children.size) is not none {
-    RingSize.of(result.children.size) is not none
-  }
-
-  if self == before { return after }
-  edited = @children.map(child => child.with_changes(before, after))
-  staying = edited.filter(child => not is_removed(child.id(), before, after))
-  var children = if staying.size < fewest_children { edited } else { staying }
-  for seat, child in after.children {
-    invariant every seated in children {
-      @child_with(seated.id()) is not none or before.child_with(seated.id()) is none
-    }
-
-    if before.child_with(child.id()) is none { seat_newcomer(edit children, seat, child) }
-  }
-
-  // The crown moves only if the child who was given it, or else lost it, is still in the ring.
-  (had_crown, has_crown) = (before.favorite_id(), after.favorite_id())
-  touched = if has_crown is none { had_crown } else { has_crown }
-  is_in_both = children.any(child => touched == child.id())
-    and after.children.any(child => touched == child.id())
-  chosen = if has_crown != had_crown and is_in_both { has_crown } else { @favorite_id() }
-  Setup {
-    rhyme: if after.rhyme == before.rhyme { @rhyme } else { after.rhyme },
-    favorite: children.find_where(child => chosen == child.id()).map(seat => Seat(seat)),
-    children,
-  }
-}
-
-fn Child.with_changes(self, before: Setup, after: Setup) -> Child {
-  was = before.child_with(@id()) else return self
-  now = after.child_with(@id()) else return self
-  Child {
-    ..self,
-    name: if now.name == was.name { @name } else { now.name },
-    note: if now.note == was.note { @note } else { now.note },
-  }
-}
-
-fn is_removed(id: Int, before: Setup, after: Setup) -> Bool {
-  before.child_with(id) is not none and after.child_with(id) is none
-}
-
-// Another tab's newcomer may have taken the same look, and then this one gets the next.
-fn seat_newcomer(edit children: List<Child>, seat: Size, child: Child) {
-  if children.size >= most_children { return }
-  is_taken = children.any(other => other.look == child.look)
-  seated = if is_taken { newcomer(children, child.id()) } else { child }
-  children.insert(min(seat, children.size), seated)
-}
-
-fn Setup.child_with(self, id: Int) -> Child? { @children.first_where(child => child.id() == id) }
-
-fn Setup.favorite_id(self) -> Int? { @children.get(try @favorite)?.id() }
 
 pub fn Game.setup(self) -> Setup {
   Setup { rhyme: @rhyme.source, children: @children, favorite: @favorite }
@@ -210,8 +122,10 @@ pub fn Game.updated_to(self, take other: Game) -> Game {
 
 fn Game.ids(self) -> List<Int> { @children.map(child => child.id()) }
 
-pub fn Game.seat_of(self, id: Int) -> Seat? {
-  @children.find_where(child => child.id() == id).map(seat => Seat(seat))
+pub fn Game.seat_of(self, id: Int) -> Seat? { seat_in(@children, id) }
+
+pub fn seat_in(children: [Child], id: Int) -> Seat? {
+  children.find_where(child => child.id() == id).map(seat => Seat(seat))
 }
 
 fn stock_child(look: Look, note: Note) -> Child { Child { name: stock_names[look], note, look } }
@@ -392,7 +306,7 @@ pub fn Game.remove_child(edit self, seat: Seat) {
 }
 
 // A new child gets a look that nobody has, and a note that nobody has if there's one left.
-fn newcomer(children: [Child], serial: Int) -> Child {
+pub fn newcomer(children: [Child], serial: Int) -> Child {
   looks = List.filled_by(most_children, look => Look(look))
   look = looks.first_where(look => children.all(child => child.look != look))
     else panic("there are as many looks as seats")

@@ -1,10 +1,12 @@
 // What the browser saves: the player's ring, and the work of hers that a classic or a tuning may
 // replace. A link has only a Setup, so it can't carry what's kept.
 import json { Json }
-import ./count { Seat }
-import ./game { Child, Setup, are_tuned_to, with_notes }
+import ./count { Seat, fewest_children, most_children }
+import ./game { Child, Game, Setup, are_tuned_to, newcomer, seat_in, with_notes }
 import ./notes { Note, Tuning }
-import ./rhyme { is_classic }
+import ./rhyme { Rhyme, is_classic }
+
+part proofs/own_ring
 
 // The notes are listed by their children's ids.
 pub data Kept is Json { rhyme: Text? = none, notes: Map<Int, Note> = Map() }
@@ -38,14 +40,16 @@ pub fn OwnRing.work(self) -> Kept {
 }
 
 // No edit of the ring loses what's kept, whether it's a classic, a tuning or anything else.
-pub fn OwnRing.set_setup(edit self, setup: Setup) {
+fn OwnRing.set_setup(edit self, setup: Setup) {
   claim @setup() == setup and @work() == old @work()
 
   self = OwnRing(setup, @work())
 }
 
-// This and the next three save a choice whole, whatever another tab has saved before it.
-pub fn OwnRing.keep_rhyme(edit self, used: Str) {
+// From here to `remove_child`, each method saves one edit. Another tab may have changed the ring
+// since this one read it, so they know a child by id, and replace only what was chosen.
+
+pub fn OwnRing.use_rhyme(edit self, used: Str) {
   claim @setup() == Setup { ..old @setup(), rhyme: used }
   claim @work() == if is_classic(used) { old @work() } else { Kept { ..old @work(), rhyme: used } }
 
@@ -106,6 +110,59 @@ pub fn OwnRing.restore_notes(edit self) {
   @set_setup(Setup { ..@setup(), children: with_notes(@children, @work().notes) })
 }
 
+// Gives this child the crown, or else leaves nobody with it. It does nothing if they have left.
+pub fn OwnRing.set_favorite(edit self, id: Int, is_favorite: Bool) {
+  claim @setup() == Setup { ..old @setup(), favorite: @favorite } and @work() == old @work()
+  claim if @children.all(child => child.id() != id) {
+    @favorite == old @favorite
+  } else if is_favorite {
+    @favorite_id() == id
+  } else {
+    @favorite is none
+  }
+
+  seat = seat_in(@children, id)
+  favorite = if seat is none { @favorite } else if is_favorite { seat } else { none }
+  @set_setup(Setup { ..@setup(), favorite })
+}
+
+// `seat` is the one that the child has in their own tab.
+pub fn OwnRing.add_child(edit self, seat: Size, added: Child) {
+  spec place = min(seat, old @children.size)
+  claim @rhyme == old @rhyme and @favorite_id() == old @favorite_id() and @work() == old @work()
+  claim every child in old @children { @children.has(child) }
+  claim if old @children.size >= most_children {
+    @children == old @children
+  } else {
+    @children == (old @children)[..place] + [@children[place]] + (old @children)[place..]
+      and @children[place].id() == added.id()
+  }
+
+  var children = @children
+  if children.size < most_children {
+    // Another tab's newcomer may have taken the same look, and then this one gets the next.
+    is_taken = children.any(other => other.look == added.look)
+    seated = if is_taken { newcomer(children, added.id()) } else { added }
+    children.insert(min(seat, children.size), seated)
+  }
+
+  @reseat(children)
+}
+
+pub fn OwnRing.remove_child(edit self, id: Int) {
+  claim @rhyme == old @rhyme and @work() == old @work()
+  claim every child in old @children { child.id() == id or @children.has(child) }
+  claim min(fewest_children, old @children.size) <= @children.size <= old @children.size
+  claim if old @children.count(child => child.id() != id) >= fewest_children {
+    @children.all(child => child.id() != id)
+  }
+
+  claim @has_same_favorite_as(old self)
+
+  staying = @children.filter(child => child.id() != id)
+  @reseat(if staying.size < fewest_children { copy @children } else { staying })
+}
+
 // Takes a ring from a link in place of this one.
 pub fn OwnRing.adopt(edit self, setup: Setup) {
   spec is_tuning = any tuning: Tuning { are_tuned_to(setup.children, tuning) }
@@ -115,6 +172,26 @@ pub fn OwnRing.adopt(edit self, setup: Setup) {
 
   self = OwnRing(setup, @work().with_ring(setup))
 }
+
+// The crown goes with its child to their new seat.
+fn OwnRing.reseat(edit self, take children: List<Child>) {
+  claim @rhyme == old @rhyme and @children == children and @work() == old @work()
+  claim @has_same_favorite_as(old self)
+
+  favorite = if @favorite_id() is some(id) { seat_in(children, id) } else { none }
+  @set_setup(Setup { rhyme: @rhyme, children, favorite })
+}
+
+// If the earlier favorite has left, there has to be none.
+spec fn OwnRing.has_same_favorite_as(self, earlier: OwnRing) -> Bool {
+  if @children.any(child => earlier.favorite_id() == child.id()) {
+    @favorite_id() == earlier.favorite_id()
+  } else {
+    @favorite is none
+  }
+}
+
+fn OwnRing.favorite_id(self) -> Int? { @children.get(try @favorite)?.id() }
 
 // Nothing says how this ring came to be, so whatever isn't a classic or a tuning counts as her own.
 fn Kept.with_ring(self, ring: Setup) -> Kept {

@@ -1,6 +1,7 @@
 // The dialog in which a rhyme is typed. The game isn't touched until the rhyme is accepted.
 import router
 import widgets/dialog
+import ./edits
 import ./play
 import ./rhyme { Problem, Rhyme, classics, is_classic }
 import ./saving
@@ -49,8 +50,7 @@ pub view RhymeEditor(on.close) {
 
   fn accept() {
     :good(typed) = @reading else return
-    play.set_rhyme(typed)
-    saving.keep_rhyme(typed.source)
+    edits.use_rhyme(typed)
     on.close()
   }
 

@@ -1,32 +1,12 @@
 // Changes the selected child's name and note, and who is in the ring.
 import icons { Icon }
+import ./edits
 import ./game { Child, are_tuned_to, longest_name }
-import ./notes { Note, Tuning }
+import ./notes { Tuning }
 import ./piano { Piano }
 import ./play
 import ./saving
 import ./steady
-
-fn rename(name: Str) {
-  play.rename(name)
-  saving.keep_name_of(play.game.children[play.selected])
-}
-
-fn pick_note(note: Note) {
-  play.set_note(note)
-  saving.keep_note_of(play.game.children[play.selected])
-}
-
-fn retune(tuning: Tuning) {
-  play.retune(tuning)
-  saving.keep_tuning_of(play.game.children)
-}
-
-// Saving comes first, since it may find that another tab has kept newer notes.
-fn restore_notes() {
-  saving.restore_notes()
-  play.restore_notes(saving.kept.notes)
-}
 
 pub view RingEditor() {
   <section class="card" id="ring-editor" tabindex="-1" style.margin-top="{steady.room_above}px">
@@ -41,13 +21,13 @@ pub view RingEditor() {
         <button
           class="small ghost"
           aria-pressed={are_tuned_to(play.game.children, tuning)}
-          on.click={retune(tuning)}
+          on.click={edits.retune(tuning)}
         >
           {tuning.label}
         </button>
       }
       if play.game.can_restore(saving.kept.notes) {
-        <button class="small ghost mine" on.click={restore_notes()}>
+        <button class="small ghost mine" on.click={edits.restore_notes()}>
           <Icon name={icons.undo_2}/>"My notes"
         </button>
       }
@@ -75,7 +55,7 @@ view ChildEditor(child: Child) {
       maxlength={longest_name}
       placeholder={child.label()}
       value={child.name}
-      on.input={rename(value)}
+      on.input={edits.rename(value)}
       on.keydown.enter={Window.focus("ring-editor")}
     />
     <button class="icon ghost" aria-label="Next child" on.click={play.select_neighbor(1)}>
@@ -84,7 +64,7 @@ view ChildEditor(child: Child) {
     <CountFromButton/>
     <RemoveButton/>
   </div>
-  <Piano chosen={child.note} on.pick={pick_note(value)}/>
+  <Piano chosen={child.note} on.pick={edits.pick_note(value)}/>
 }
 
 view AddButton() {
@@ -93,7 +73,7 @@ view AddButton() {
     disabled={not play.game.can_add()}
     on.click={
       steady.hold_editor()
-      play.add_child()
+      edits.add_child()
     }
   >
     <Icon name={icons.plus}/>"Add a child"
@@ -106,7 +86,7 @@ view RemoveButton() {
     disabled={not play.game.can_remove()}
     on.click={
       steady.hold_editor()
-      play.remove_child()
+      edits.remove_child()
     }
   >
     "Remove"

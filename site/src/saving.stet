@@ -13,7 +13,6 @@ import ./play
 
 live saved = storage.slot("setup", OwnRing(Game.first().setup(), Kept {}), from_text: read_own)
 live setup = play.game.setup()
-var previous: Setup? = none
 
 // Changes to a ring that came in a link go back into the address, so that a friend's link doesn't
 // replace the player's own rhyme unless she says so.
@@ -36,69 +35,31 @@ fn linked_game() -> Game? {
   Game.from(try json.try_decode<Setup>(try router.query("ring")))
 }
 
-fn follow_other_tab() {
-  claim before play.load(_) { not play.game.count.has_begun() }
-
-  if @is_shared or play.game.count.has_begun() or own_game().setup() == @setup { return }
-  switch_to(play.game.updated_to(own_game()))
+// Makes an edit to the newest saved ring. A link's ring goes into the address instead, by the task
+// below.
+pub fn save(change: pure fn(edit OwnRing)) {
+  if not @is_shared { write(change) }
 }
 
-// This isn't an edit, so it leaves nothing to save.
-fn switch_to(take other: Game) {
-  @previous = other.setup()
-  play.load(other)
-}
-
-// Only what has changed here is saved, so picking a favorite can't undo a rhyme from another tab.
-// What other tabs have saved is taken up after that, so that it can't replace an unsaved edit.
-task save {
-  restart on @setup, @saved.value, play.game.count.has_begun()
-
-  before = @previous else @setup
-  @previous = @setup
-  if @is_shared {
-    router.replace("?ring={json.encode(@setup)}")
-  } else if before != @setup {
-    keep_edits(before, @setup)
-  }
-
-  follow_other_tab()
-}
-
-fn keep_as_own(change: pure fn(edit OwnRing)) {
+// This is a function of its own so that its condition is proved.
+fn write(change: pure fn(edit OwnRing)) {
   proved require not @is_shared
 
   @saved.change(change)
 }
 
-fn keep_edits(before: Setup, after: Setup) {
-  proved require not @is_shared
+// The address follows a link's ring, and the player's own ring follows what's saved.
+task stay_in_step {
+  restart on @setup, @saved.value, play.game.count.has_begun()
 
-  keep_as_own(newest => newest.set_setup(newest.setup().with_changes(before, after)))
+  if @is_shared { router.replace("?ring={json.encode(@setup)}") } else { follow_other_tabs() }
 }
 
-// The save task sees only what has changed in this tab. A choice of what it already shows has to
-// win over another tab's too, so each of these is saved as it's made.
-pub fn keep_rhyme(used: Text) {
-  if not @is_shared { keep_as_own(newest => newest.keep_rhyme(used)) }
-}
+fn follow_other_tabs() {
+  claim before play.load(_) { not play.game.count.has_begun() }
 
-pub fn keep_name_of(child: Child) {
-  if not @is_shared { keep_as_own(newest => newest.rename(child.id(), child.name)) }
-}
-
-pub fn keep_tuning_of(children: List<Child>) {
-  if not @is_shared { keep_as_own(newest => newest.tune_as(children)) }
-}
-
-pub fn keep_note_of(child: Child) {
-  if not @is_shared {
-    keep_as_own(newest => newest.pick_note(child.id(), child.note))
-  }
-}
-
-pub fn restore_notes() {
-  if not @is_shared { keep_as_own(newest => newest.restore_notes()) }
+  if play.game.count.has_begun() or own_game().setup() == @setup { return }
+  play.load(play.game.updated_to(own_game()))
 }
 
 task report_damaged_link {
@@ -114,7 +75,7 @@ task follow_address {
   if @is_shared == (linked_game() is not none) { return }
   autoplay.stop()
   @is_shared = not @is_shared
-  switch_to(opening_game())
+  play.load(opening_game())
 }
 
 action ask_to_adopt() {
@@ -133,7 +94,6 @@ action ask_to_adopt() {
 fn adopt() {
   play.tell_apart_from(@saved.value.children)
   adopted = @setup
-  @previous = adopted
   @saved.change(newest => newest.adopt(adopted))
 
   // If it couldn't be saved, the address has the only copy.
