@@ -10,12 +10,13 @@ import ./edits
 import ./favorite { Favorite }
 import ./game { Game }
 import ./keys { Keys, TakeBackButton }
+import ./links { Sharing }
 import ./lyrics { Lyrics }
 import ./own_ring { OwnRing }
 import ./play
 import ./rhyme_editor
 import ./ring_editor { RingEditor }
-import ./saving { Sharing }
+import ./saving
 import ./song { Song }
 import ./sound
 import ./stage { Stage }
@@ -56,8 +57,8 @@ claim never uses edits.remove_child except [ring_editor.RemoveButton]
 
 // A whole game is made only from what's saved or linked, and replaces this one only in two ways.
 claim never uses Game.first except [saving.saved, saving.game_of]
-claim never uses Game.from except [saving.game_of, saving.linked_game]
-claim never uses play.load except [saving.follow_other_tabs, saving.follow_address]
+claim never uses Game.from except [saving.game_of, links.linked_game]
+claim never uses play.load except [saving.follow_other_tabs, links.follow_address]
 claim never uses router.push except [Sharing]
 
 // Only the keys and autoplay use up syllables, and only two buttons move the hand without one.

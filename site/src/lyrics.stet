@@ -2,10 +2,10 @@
 import icons { Icon }
 import ./autoplay
 import ./forecast
+import ./links
 import ./notes
 import ./play
 import ./rhyme_editor { RhymeEditor }
-import ./saving
 import ./words
 
 // A longer rhyme is shown a page at a time, so that the words being sung are always in sight.
@@ -31,7 +31,7 @@ pub view Lyrics() {
   // A draft is for the ring that it began with. Another ring comes either into this page, or as a
   // new page while the browser keeps this one for Back.
   task close_editor {
-    restart on saving.is_shared
+    restart on links.is_shared
 
     loop {
       @is_editing = false

@@ -5,16 +5,16 @@ import ./choir { Choir }
 import ./count { Seat, Tap, most_children }
 import ./game { Child, Game }
 import ./layout
+import ./links
 import ./notes { Note, Tuning }
 import ./rescue { Planner, tricks_in }
 import ./rhyme { Rhyme }
-import ./saving
 import ./sound
 
 // The syllable that was sung last, and who sang it.
 pub data Sung { seat: Seat, syllable: Text }
 
-pub var game = saving.opening_game()
+pub var game = links.opening_game()
 pub var latest: Sung? = none
 
 // This goes on from one count to the next, so it tells two taps apart even if they leave the same

@@ -2,6 +2,7 @@
 import icons { Icon }
 import ./edits
 import ./game { Child, are_tuned_to, longest_name }
+import ./links
 import ./notes { Tuning }
 import ./piano { Piano }
 import ./play
@@ -49,7 +50,7 @@ view ChildEditor(child: Child) {
     </button>
     // If the child or their ring leaves in the middle of a name, the rest mustn't go to another.
     <input
-      key={(saving.is_shared, child.id())}
+      key={(links.is_shared, child.id())}
       aria-label="Name"
       autocomplete="off"
       maxlength={longest_name}
