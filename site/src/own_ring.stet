@@ -1,5 +1,5 @@
-// What the browser saves: the player's ring, and the work of hers that a classic or a tuning may
-// replace. A link has only a Setup, so it can't carry what's kept.
+// What the browser saves, and what each edit does to it. To *keep* a rhyme or notes is to hold on
+// to them for My own and My notes. A link has only a Setup, so it can't carry what's kept.
 import json { Json }
 import ./count { Seat, fewest_children, most_children }
 import ./game { Child, Game, Setup, are_tuned_to, newcomer, seat_in, with_notes }
@@ -8,27 +8,32 @@ import ./rhyme { Rhyme, is_classic }
 
 part proofs/own_ring
 
-// The notes are listed by their children's ids.
+// The player's own rhyme and notes, which outlast a classic or a tuning. The notes are listed by
+// their children's ids.
 pub data Kept is Json { rhyme: Text? = none, notes: Map<Int, Note> = Map() }
 
-// `kept` is none in a ring that was saved before anything was kept.
-pub data OwnRing is Json {
+// Browsers once saved a bare Setup. This repeats its three fields, and doesn't hold one, so that
+// such a ring still reads as an OwnRing.
+pub data OwnRing {
   rhyme: Text,
   children: List<Child>,
   favorite: Seat? = none,
-  kept: Kept? = none,
+  // This is none in one of those older rings, so read it by `kept()`.
+  recorded: Kept? = none,
 }
 
-pub fn OwnRing.new(setup: Setup, take kept: Kept?) -> OwnRing {
-  OwnRing { rhyme: setup.rhyme, children: setup.children, favorite: setup.favorite, kept }
+pub OwnRing is Json { recorded as "kept" }
+
+pub fn OwnRing.new(setup: Setup, take recorded: Kept?) -> OwnRing {
+  OwnRing { rhyme: setup.rhyme, children: setup.children, favorite: setup.favorite, recorded }
 }
 
 pub fn OwnRing.setup(self) -> Setup {
   Setup { rhyme: @rhyme, children: copy @children, favorite: @favorite }
 }
 
-pub fn OwnRing.work(self) -> Kept {
-  claim if @kept is some(kept) {
+pub fn OwnRing.kept(self) -> Kept {
+  claim if @recorded is some(kept) {
     result == kept
   } else {
     is_tuning = any tuning: Tuning { are_tuned_to(@children, tuning) }
@@ -36,14 +41,14 @@ pub fn OwnRing.work(self) -> Kept {
       and if is_tuning { result.notes.is_empty() } else { result.notes == notes_of(@children) }
   }
 
-  @kept else Kept {}.with_ring(@setup())
+  @recorded else Kept {}.with_ring(@setup())
 }
 
 // No edit of the ring loses what's kept, whether it's a classic, a tuning or anything else.
 fn OwnRing.set_setup(edit self, setup: Setup) {
-  claim @setup() == setup and @work() == old @work()
+  claim @setup() == setup and @kept() == old @kept()
 
-  self = OwnRing(setup, @work())
+  self = OwnRing(setup, @kept())
 }
 
 // From here to `remove_child`, each method saves one edit. Another tab may have changed the ring
@@ -51,14 +56,14 @@ fn OwnRing.set_setup(edit self, setup: Setup) {
 
 pub fn OwnRing.use_rhyme(edit self, used: Str) {
   claim @setup() == Setup { ..old @setup(), rhyme: used }
-  claim @work() == if is_classic(used) { old @work() } else { Kept { ..old @work(), rhyme: used } }
+  claim @kept() == if is_classic(used) { old @kept() } else { Kept { ..old @kept(), rhyme: used } }
 
-  @kept = @work().with_rhyme(used)
+  @recorded = @kept().with_rhyme(used)
   @rhyme = used
 }
 
 pub fn OwnRing.rename(edit self, id: Int, name: Str) {
-  claim @rhyme == old @rhyme and @favorite == old @favorite and @work() == old @work()
+  claim @rhyme == old @rhyme and @favorite == old @favorite and @kept() == old @kept()
   claim @children.size == old @children.size
   claim every seat, child in old @children {
     @children[seat] == if child.id() == id { Child { ..child, name } } else { child }
@@ -70,7 +75,7 @@ pub fn OwnRing.rename(edit self, id: Int, name: Str) {
 
 // A child who isn't one of `tuned` has joined in another tab, and keeps their note.
 pub fn OwnRing.tune_as(edit self, tuned: [Child]) {
-  claim @rhyme == old @rhyme and @favorite == old @favorite and @work() == old @work()
+  claim @rhyme == old @rhyme and @favorite == old @favorite and @kept() == old @kept()
   claim @children.size == old @children.size
   claim every seat, child in old @children {
     if tuned.any(other => other.id() == child.id()) {
@@ -87,32 +92,32 @@ pub fn OwnRing.tune_as(edit self, tuned: [Child]) {
 
 // Gives one child a note, and keeps the whole ring's. It does nothing if that child has left.
 pub fn OwnRing.pick_note(edit self, id: Int, note: Note) {
-  claim @rhyme == old @rhyme and @favorite == old @favorite and @work().rhyme == old @work().rhyme
+  claim @rhyme == old @rhyme and @favorite == old @favorite and @kept().rhyme == old @kept().rhyme
   claim @children.size == old @children.size
   claim every seat, child in old @children {
     @children[seat] == if child.id() == id { Child { ..child, note } } else { child }
   }
 
   claim if old @children.any(child => child.id() == id) {
-    @work().notes == notes_of(@children)
+    @kept().notes == notes_of(@children)
   } else {
     identical(self, old self)
   }
 
   if @children.all(child => child.id() != id) { return }
   @children = @children.map(child => if child.id() == id { Child { ..child, note } } else { child })
-  @kept = Kept { ..@work(), notes: notes_of(@children) }
+  @recorded = Kept { ..@kept(), notes: notes_of(@children) }
 }
 
 pub fn OwnRing.restore_notes(edit self) {
-  claim @work() == old @work()
+  claim @kept() == old @kept()
 
-  @set_setup(Setup { ..@setup(), children: with_notes(@children, @work().notes) })
+  @set_setup(Setup { ..@setup(), children: with_notes(@children, @kept().notes) })
 }
 
 // Gives this child the crown, or else leaves nobody with it. It does nothing if they have left.
 pub fn OwnRing.set_favorite(edit self, id: Int, is_favorite: Bool) {
-  claim @setup() == Setup { ..old @setup(), favorite: @favorite } and @work() == old @work()
+  claim @setup() == Setup { ..old @setup(), favorite: @favorite } and @kept() == old @kept()
   claim if @children.all(child => child.id() != id) {
     @favorite == old @favorite
   } else if is_favorite {
@@ -129,7 +134,7 @@ pub fn OwnRing.set_favorite(edit self, id: Int, is_favorite: Bool) {
 // `seat` is the one that the child has in their own tab.
 pub fn OwnRing.add_child(edit self, seat: Size, added: Child) {
   spec place = min(seat, old @children.size)
-  claim @rhyme == old @rhyme and @favorite_id() == old @favorite_id() and @work() == old @work()
+  claim @rhyme == old @rhyme and @favorite_id() == old @favorite_id() and @kept() == old @kept()
   claim every child in old @children { @children.has(child) }
   claim if old @children.size >= most_children {
     @children == old @children
@@ -150,7 +155,7 @@ pub fn OwnRing.add_child(edit self, seat: Size, added: Child) {
 }
 
 pub fn OwnRing.remove_child(edit self, id: Int) {
-  claim @rhyme == old @rhyme and @work() == old @work()
+  claim @rhyme == old @rhyme and @kept() == old @kept()
   claim every child in old @children { child.id() == id or @children.has(child) }
   claim min(fewest_children, old @children.size) <= @children.size <= old @children.size
   claim if old @children.count(child => child.id() != id) >= fewest_children {
@@ -167,15 +172,15 @@ pub fn OwnRing.remove_child(edit self, id: Int) {
 pub fn OwnRing.adopt(edit self, setup: Setup) {
   spec is_tuning = any tuning: Tuning { are_tuned_to(setup.children, tuning) }
   claim @setup() == setup
-  claim @work().notes == if is_tuning { old @work().notes } else { notes_of(setup.children) }
-  claim @work().rhyme == if is_classic(setup.rhyme) { old @work().rhyme } else { some(setup.rhyme) }
+  claim @kept().notes == if is_tuning { old @kept().notes } else { notes_of(setup.children) }
+  claim @kept().rhyme == if is_classic(setup.rhyme) { old @kept().rhyme } else { some(setup.rhyme) }
 
-  self = OwnRing(setup, @work().with_ring(setup))
+  self = OwnRing(setup, @kept().with_ring(setup))
 }
 
 // The crown goes with its child to their new seat.
 fn OwnRing.reseat(edit self, take children: List<Child>) {
-  claim @rhyme == old @rhyme and @children == children and @work() == old @work()
+  claim @rhyme == old @rhyme and @children == children and @kept() == old @kept()
   claim @has_same_favorite_as(old self)
 
   favorite = if @favorite_id() is some(id) { seat_in(children, id) } else { none }

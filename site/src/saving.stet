@@ -10,7 +10,7 @@ import ./play
 live saved = storage.slot("setup", OwnRing(Game.first().setup(), Kept {}), from_text: read_own)
 live setup = play.game.setup()
 
-pub live kept = if links.is_shared { Kept {} } else { @saved.value.work() }
+pub live kept = if links.is_shared { Kept {} } else { @saved.value.kept() }
 
 pub fn own_game() -> Game { game_of(@saved.value.setup()) }
 fn game_of(own: Setup) -> Game { Game.from(own) else Game.first() }
@@ -18,7 +18,7 @@ fn game_of(own: Setup) -> Game { Game.from(own) else Game.first() }
 // A ring that can't be played gives way to the first one, before any of it counts as her own work.
 fn read_own(text: Str) -> OwnRing? {
   own = try json.try_decode<OwnRing>(text)
-  OwnRing(game_of(own.setup()).setup(), own.kept)
+  OwnRing(game_of(own.setup()).setup(), own.recorded)
 }
 
 // Makes an edit to the newest saved ring. A link's ring goes into the address instead.

@@ -1,6 +1,8 @@
 import test_tabs { css, open_tab }
 import ./choir { Choir }
-import ./helpers { SilentChoir, crowned, forward, lyrics, open_saved_text, use_rhyme }
+import ./helpers {
+  SilentChoir, crowned, forward, lyrics, open_saved_text, own_rhyme, shirts, use_rhyme,
+}
 import ./saving_helpers { Ring, make_edit, open_small_ring, pips_ring, ring_of }
 
 with test_tabs
@@ -19,6 +21,15 @@ test "a reload keeps the rhyme, the ring and the favorite, and starts a new coun
   expect lyrics(tab) == "one two" and tab.is_visible("Zoë, B4")
   expect crowned(tab) == "Dev"
   expect tab.count(css(".child.out")) == 0
+}
+
+test "what's kept for My own and My notes is read as browsers have saved it" {
+  tab = open_saved_text(
+    `{"rhyme":"one two","children":[{"name":"Pip","note":61,"look":5,"serial":77},`
+      + `{"name":"Quin","note":83,"look":0}],"kept":{"rhyme":"my old one","notes":[[77,62]]}}`
+  )
+  tab.click("My notes")
+  expect own_rhyme(tab) == "my old one" and shirts(tab) == "D4 B5"
 }
 
 test "a ring or a link from before children had serials opens as it was"

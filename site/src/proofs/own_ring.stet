@@ -41,7 +41,7 @@ pub fn restore_notes_in_both(edit game: Game, edit own: OwnRing) {
   claim own.setup() == game.setup()
 
   own.restore_notes()
-  game.restore_notes(own.work().notes)
+  game.restore_notes(own.kept().notes)
 }
 
 pub fn set_favorite_in_both(edit game: Game, edit own: OwnRing, seat: Seat, is_favorite: Bool) {
