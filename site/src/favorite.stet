@@ -1,9 +1,9 @@
 // Choosing a favorite, and the advice on where to start counting.
 import icons { Icon }
+import ./child { Child }
 import ./count { Seat }
 import ./edits
 import ./figure { Head }
-import ./game { Child }
 import ./notes
 import ./play
 import ./words

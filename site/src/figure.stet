@@ -1,5 +1,5 @@
 // The drawing of one child, whose feet are at the origin.
-import ./game { Child, Look }
+import ./child { Child, Look }
 import ./notes
 
 pub type Pose = waiting | singing | holding

@@ -1,46 +1,10 @@
 // A game is a rhyme, a ring of children and the count that's going round them.
 import json { Json }
-import unicode
+import ./child { Child, Look, are_distinct, newcomer, numbered, seat_in, stock_child, with_notes }
 import ./count { Count, RingSize, Seat, Tap, fewest_children, most_children }
 import ./forecast
 import ./notes { Note, Tuning }
 import ./rhyme { Rhyme, classics }
-
-pub const longest_name = 12
-
-// There's one look for each of these names.
-const stock_names: List<Text> = [
-  "Ada", "Bo", "Cleo", "Dev", "Esme", "Finn", "Gia", "Hugo", "Isla", "Jun", "Kofi", "Luz",
-]
-
-pub type Look = Int where 0 <= it < most_children
-pub data Child is Json { name: Text, note: Note, look: Look, serial: Int? = none }
-
-// This says who a child is, since seats shift and a look is used again. The children of the first
-// ring have no serial, and nor do those who were saved before there were any.
-pub fn Child.id(self) -> Int { @serial else Int(@look) }
-
-fn are_distinct(children: [Child]) -> Bool {
-  claim result == every later in 0..children.size {
-    every earlier in 0..later { children[earlier].id() != children[later].id() }
-  }
-
-  for seat, child in children {
-    if children[..seat].any(other => other.id() == child.id()) { return false }
-  }
-
-  true
-}
-
-fn numbered(children: [Child]) -> List<Child> {
-  List.filled_by(children.size, seat => Child { ..children[seat], serial: Int(seat) })
-}
-
-// A name is kept as it was typed, so it may be blank or too long to draw.
-pub fn Child.label(self) -> Text {
-  typed = unicode.trim(unicode.first_graphemes(unicode.trim(@name), longest_name))
-  if typed.is_empty() { stock_names[@look] } else { typed }
-}
 
 // What's saved, and what goes in a link.
 pub data Setup is Json { rhyme: Text, children: List<Child>, favorite: Seat? = none }
@@ -124,12 +88,6 @@ fn Game.ids(self) -> List<Int> { @children.map(child => child.id()) }
 
 pub fn Game.seat_of(self, id: Int) -> Seat? { seat_in(@children, id) }
 
-pub fn seat_in(children: [Child], id: Int) -> Seat? {
-  children.find_where(child => child.id() == id).map(seat => Seat(seat))
-}
-
-fn stock_child(look: Look, note: Note) -> Child { Child { name: stock_names[look], note, look } }
-
 pub fn Game.name_of(self, seat: Seat) -> Text { @children[seat].label() }
 pub fn Game.note_of(self, seat: Seat) -> Note { @children[seat].note }
 
@@ -211,11 +169,6 @@ pub fn Game.set_note(edit self, seat: Seat, note: Note) {
   @children[seat].note = note
 }
 
-pub fn are_tuned_to(children: [Child], tuning: Tuning) -> Bool {
-  children.size <= most_children
-    and children.map(child => child.note) == tuning.notes[..children.size]
-}
-
 pub fn Game.retune(edit self, tuning: Tuning) {
   claim @favorite == old @favorite
   claim every seat, child in old @children {
@@ -237,10 +190,6 @@ pub fn Game.restore_notes(edit self, picked: Map<Int, Note>) {
   claim not @can_restore(picked)
 
   @children = with_notes(@children, picked)
-}
-
-pub fn with_notes(children: [Child], picked: Map<Int, Note>) -> List<Child> {
-  children.map(child => Child { ..child, note: picked.get(child.id()) else child.note })
 }
 
 pub fn Game.can_restore(self, picked: Map<Int, Note>) -> Bool {
@@ -303,14 +252,4 @@ pub fn Game.remove_child(edit self, seat: Seat) {
   @count = Count(@children.size, @count.rhyme_length)
   favorite = @favorite else return
   if favorite == seat { @favorite = none } else if favorite > seat { @favorite = favorite - 1 }
-}
-
-// A new child gets a look that nobody has, and a note that nobody has if there's one left.
-pub fn newcomer(children: [Child], serial: Int) -> Child {
-  looks = List.filled_by(most_children, look => Look(look))
-  look = looks.first_where(look => children.all(child => child.look != look))
-    else panic("there are as many looks as seats")
-  tune = Tuning.playground.notes
-  note = tune.first_where(note => children.all(child => child.note != note)) else tune[look]
-  Child { ..stock_child(look, note), serial }
 }

@@ -1,8 +1,9 @@
 // What the browser saves, and what each edit does to it. To *keep* a rhyme or notes is to hold on
 // to them for My own and My notes. A link has only a Setup, so it can't carry what's kept.
 import json { Json }
+import ./child { Child, are_tuned_to, newcomer, seat_in, with_notes }
 import ./count { Seat, fewest_children, most_children }
-import ./game { Child, Game, Setup, are_tuned_to, newcomer, seat_in, with_notes }
+import ./game { Game, Setup }
 import ./notes { Note, Tuning }
 import ./rhyme { Rhyme, is_classic }
 

@@ -1,7 +1,7 @@
 // Changes the selected child's name and note, and who is in the ring.
 import icons { Icon }
+import ./child { Child, are_tuned_to, longest_name }
 import ./edits
-import ./game { Child, are_tuned_to, longest_name }
 import ./links
 import ./notes { Tuning }
 import ./piano { Piano }

@@ -1,8 +1,8 @@
 // The ring of children, with the counting hand in the middle.
 import unicode
+import ./child { Child }
 import ./count { Seat }
 import ./figure { Figure, Pose }
-import ./game { Child }
 import ./layout { Point, center }
 import ./notes
 import ./play { Sung }

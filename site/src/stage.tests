@@ -1,7 +1,8 @@
 // Measures the picture in Chromium.
 import test_tabs { BoundingBox, BrowserTab, css, open_tab }
+import ./child { Look }
 import ./choir { Choir }
-import ./game { Look, Setup }
+import ./game { Setup }
 import ./helpers { SilentChoir, flagged, forward, open_saved, use_rhyme }
 
 with test_tabs, Choir = SilentChoir {}
