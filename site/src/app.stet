@@ -9,7 +9,8 @@ import ./cue { Cue }
 import ./edits
 import ./favorite { Favorite }
 import ./game { Game }
-import ./keys { Keys, TakeBackButton }
+import ./keyboard
+import ./keys { Keys }
 import ./links { Sharing }
 import ./lyrics { Lyrics }
 import ./own_ring { OwnRing }
@@ -22,6 +23,7 @@ import ./sound
 import ./stage { Stage }
 import ./steady
 import ./synth { Synth }
+import ./take_back
 import ./words
 
 with Choir = Synth {}
@@ -63,15 +65,15 @@ claim never uses router.push except [Sharing]
 
 // Only the keys and autoplay use up syllables, and only two buttons move the hand without one.
 claim never uses Game.tap except [play.tap]
-claim never uses play.tap except [keys.hear, keys.Key, autoplay.start, autoplay.keep_time]
+claim never uses play.tap except [keyboard.hear, keys.Key, autoplay.start, autoplay.keep_time]
 claim never uses Game.start_from except [play.start_from]
 claim never uses play.start_from except [favorite.MoveHandButton, ring_editor.CountFromButton]
 
 // Only Take back and its key give a syllable back.
 claim never uses Count.take_back except [Game.take_back]
 claim never uses Game.take_back except [play.take_back]
-claim never uses play.take_back except [autoplay.take_back]
-claim never uses autoplay.take_back except [keys.hear, TakeBackButton]
+claim never uses play.take_back except [take_back.press]
+claim never uses take_back.press except [keyboard.hear, take_back.TakeBackButton]
 
 // Each of these three claims that its singer is still in, so nobody who is out joins the melody.
 claim never uses sound.sing except [play.tap, play.set_note, sound.sing_solo]
@@ -106,7 +108,10 @@ claim never uses OwnRing.pick_note except [edits.pick_note]
 claim never uses edits.pick_note except [ring_editor.ChildEditor]
 
 view Page() {
-  <main style.min-height="calc(100dvh + {steady.room_to_scroll}px)" on.keydown={keys.hear(event)}>
+  <main
+    style.min-height="calc(100dvh + {steady.room_to_scroll}px)"
+    on.keydown={keyboard.hear(event)}
+  >
     <header class="masthead">
       <h1>"Counting Rhyme Keys"</h1>
       <p class="muted">"A song that changes each time someone is counted out"</p>
@@ -131,7 +136,7 @@ view Page() {
         </div>
         <Cue/>
         <Keys/>
-        <Transport><TakeBackButton/></Transport>
+        <Transport/>
         <p class="legend muted">
           "Each key sings one syllable. Skip hops over a child, and Reverse turns the count round."
           " Take back undoes a tap, unless it counted a child out."

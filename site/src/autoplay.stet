@@ -3,6 +3,7 @@ import icons { Icon }
 import ./count { Tap }
 import ./play
 import ./sound
+import ./take_back { TakeBackButton }
 
 var is_playing = false
 var beats_a_minute = 200
@@ -27,10 +28,6 @@ fn start_over() {
   play.start_over()
 }
 
-pub fn take_back() {
-  if play.take_back() { stop() }
-}
-
 // A tap of the player's takes the place of a beat, so the wait starts again after every syllable.
 task keep_time {
   run while @is_playing
@@ -41,9 +38,9 @@ task keep_time {
   play.tap(@next_tap)
 }
 
-pub view Transport(children: view()) {
+pub view Transport() {
   <div class="transport">
-    children()
+    <TakeBackButton/>
     <PlayButton/>
     <label class="rescuing">
       <input type="checkbox" role="switch" checked={edit @is_rescuing}/>

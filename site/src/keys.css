@@ -32,11 +32,8 @@ strong { display: flex; align-items: center; gap: 7px; font-size: 1.2rem; }
 .cap { position: absolute; top: 4px; right: 7px; }
 .cap :global(kbd kbd) { border: 0; border-radius: 5px; background: #fff9; color: #21151a; }
 
-.take-back { touch-action: manipulation; }
-
 @media (max-width: 600px) {
   .keys { gap: 8px; }
-  .take-back { grid-column: 1 / -1; }
   strong { gap: 4px; font-size: 1rem; }
   .crown { top: 1px; left: 8px; }
   .cap { display: none; }

@@ -1,34 +1,15 @@
-// The three keys that tap out the rhyme, and the one that takes a tap back.
+// The three keys that tap out the rhyme.
 import browser
 import icons { Icon }
-import unicode
 import widgets/shortcuts
-import ./autoplay
 import ./count { Tap }
 import ./forecast
+import ./keyboard { letter }
 import ./notes
 import ./play
 import ./words { label }
 
-table letter(tap: Tap) -> shortcuts.Keys {
-  :forward => "f"
-  :skip    => "s"
-  :reverse => "r"
-}
-
-const take_back_letter: shortcuts.Keys = "b"
-
-type Press = tap(Tap) | take_back
-
-live commands = Tap.all.map(tap => shortcuts.Command {
-  id: Press.tap(tap),
-  label: label(tap),
-  keys: letter(tap),
-}) + [shortcuts.Command { id: Press.take_back, label: "Take back", keys: take_back_letter }]
-
 live due = if play.rescue.first() == :forward { none } else { play.rescue.first() }
-
-var listener = shortcuts.Listener()
 
 // A page glides on after a swipe, and a finger that lands then is only stopping it.
 task watch_scrolling {
@@ -46,31 +27,6 @@ action let_page_settle() {
   await sleep(100ms)
 }
 
-// A key that's held down repeats, but it has only been pressed once.
-pub fn hear(event: KeyEvent) {
-  claim play.tap.calls.size + play.take_back.calls.size <= if event.repeat { 0 } else { 1 }
-
-  if event.repeat { return }
-  pressed = @listener.press(in_latin(event), @commands) else return
-  match pressed {
-    :tap(tap) => play.tap(tap)
-    :take_back => autoplay.take_back()
-  }
-}
-
-// A letter that isn't Latin stands for the one that a US keyboard has in its place.
-fn in_latin(event: KeyEvent) -> KeyEvent {
-  us_letter = event.code.strip_prefix("Key") else return event
-  (letters, _) = unicode.split_prefix_where(event.key, is_non_latin_letter)
-  if letters.is_empty() { event } else { KeyEvent { ..event, key: us_letter.lower_ascii() } }
-}
-
-// Unicode calls the vowels of scripts such as Hindi's marks, and not letters.
-fn is_non_latin_letter(c: Char) -> Bool {
-  (unicode.is_letter(c) or unicode.category(c) is :nonspacing_mark | :spacing_mark)
-    and unicode.script(c) is not :latin | :inherited
-}
-
 pub view Keys() {
   <div class="keys" role="group" aria-label="Counting keys">
     <Key tap={:reverse}><Icon name={icons.undo_2}/></Key>
@@ -81,19 +37,6 @@ pub view Keys() {
       if @due is some(tap) { "{label(tap)} now" }
     </span>
   </div>
-}
-
-pub view TakeBackButton() {
-  <button
-    class="take-back"
-    aria-label="Take back"
-    aria-keyshortcuts={take_back_letter}
-    disabled={not play.game.count.can_take_back()}
-    on.click={autoplay.take_back()}
-  >
-    <Icon name={icons.step_back}/>"Take back"
-    <span class="wide-only"><shortcuts.KeyCaps keys={take_back_letter}/></span>
-  </button>
 }
 
 // Each key has the name and the color of the child that it would land on.
