@@ -1,8 +1,8 @@
 // The three keys that tap out the rhyme.
-import browser
 import icons { Icon }
 import widgets/shortcuts
 import ./count { Tap }
+import ./fingers { FingerButton }
 import ./forecast
 import ./keyboard { letter }
 import ./notes
@@ -10,22 +10,6 @@ import ./play
 import ./words { label }
 
 live due = if play.rescue.first() == :forward { none } else { play.rescue.first() }
-
-// A page glides on after a swipe, and a finger that lands then is only stopping it.
-task watch_scrolling {
-  // Waiting for the first swipe spares most tests from needing Chromium.
-  await Window.wait_for(["pointercancel"])
-  loop {
-    await Window.wait_for(["scroll"])
-    let_page_settle()
-  }
-}
-
-action let_page_settle() {
-  restart if running
-
-  await sleep(100ms)
-}
 
 pub view Keys() {
   <div class="keys" role="group" aria-label="Counting keys">
@@ -47,29 +31,14 @@ view Key(tap: Tap, children: view()) {
     play.game.favorite is some(favorite) and forecast.spares(play.game.count, tap, favorite)
   live is_due = @due == tap
 
-  // A browser sends no click for touches that overlap, or on a phone for a long one. So a finger
-  // taps as it lifts, and its click is called off. One that scrolls the page gets no pointerup.
-  var is_touched = false
-
-  fn lift_finger() {
-    play.tap(tap)
-
-    // The click would have taken the focus out of a name's field.
-    if document.active_element?.as<HTMLElement>() is some(focused) { focused.blur() }
-  }
-
-  <button
+  <FingerButton
     class="key plain {tap.name}"
     style.--hue={@hue}
     aria-label={label(tap)}
     aria-keyshortcuts={letter(tap)}
     aria-describedby={if @is_due { "now landing-{tap.name}" } else { "landing-{tap.name}" }}
     disabled={@landing is none}
-    on.click={play.tap(tap)}
-    on.pointerdown={@is_touched = event.touch and not let_page_settle.running}
-    on.pointerup={if event.touch and @is_touched { lift_finger() }}
-    on.touchend={if @is_touched { event.prevent_default() }}
-    on.contextmenu={if @is_touched { event.prevent_default() }}
+    on.press={play.tap(tap)}
   >
     <strong>children() {label(tap)}</strong>
     <span class="landing" id="landing-{tap.name}">
@@ -83,5 +52,5 @@ view Key(tap: Tap, children: view()) {
     }
     if @is_due { <span class="now" id="now">"now"</span> }
     <span class="cap"><shortcuts.KeyCaps keys={letter(tap)}/></span>
-  </button>
+  </FingerButton>
 }
