@@ -3,6 +3,8 @@ must not panic
 
 import ./count { Count, RhymeLength, Seat, Tap, Verse, most_children }
 
+part proofs/forecast
+
 // The child who'll be left singing if every tap from now on is a forward one.
 pub fn last_singer(count: Count) -> Seat {
   claim count.singers.has(result)
@@ -55,16 +57,6 @@ pub fn verse_ahead(count: Count, taps: [Tap]) -> Verse {
   ahead.verses[ahead.verses.size - 1]
 }
 
-// The verse that the real taps make, if these are followed by forward ones.
-spec fn verse_when_tapped(count: Count, taps: [Tap]) -> Verse? {
-  decreases count.rhyme_length - count.melody.size
-
-  if count.is_over() { return none }
-  (tap, rest) = if taps.is_empty() { (Tap.forward, taps) } else { (taps[0], taps[1..]) }
-  ahead = count.after_tap(tap)
-  if ahead.melody.is_empty() { ahead.verses.last() } else { verse_when_tapped(ahead, rest) }
-}
-
 // How many places the last singer is ahead of the next one.
 fn lead(count: Count) -> Int {
   survivor(count.singers.size, count.rhyme_length - count.melody.size, count.rhyme_length)
@@ -88,41 +80,4 @@ fn moved(count: Count, place: Size, steps: Int) -> Int {
   size = count.singers.size
   to = if count.direction == :clockwise { place + steps } else { place - steps }
   if to < 0 { to + size } else if to >= size { to - size } else { to }
-}
-
-pub proof fn forward_keeps_course(count: Count) {
-  claim last_singer(count.after_tap(:forward)) == last_singer(count)
-}
-
-// The page never calls these last three. They play a count out by the real taps, so that the
-// arithmetic above can be proved to agree with it.
-fn count_plainly(edit count: Count) {
-  claim count.singers == [last_singer(old count)]
-  claim terminates
-
-  spec expected = last_singer(count)
-  while not count.is_over() {
-    invariant last_singer(count) == expected
-    decreases (count.singers.size, count.rhyme_length - count.melody.size)
-
-    _ = count.tap(:forward)
-  }
-}
-
-// The claim covers any moment of any count, whatever skips and reversals came before.
-pub fn follow_suggestion(edit count: Count, favorite: Seat) {
-  claim if (old count).singers.has(favorite) { count.singers == [favorite] }
-
-  if suggested_start(count, favorite) is some(start) { count.start_from(start) }
-  count_plainly(edit count)
-}
-
-// Returns whether the key had a crown, which is exactly when it goes on to spare the favorite.
-pub fn follow_key(edit count: Count, tap: Tap, favorite: Seat) -> Bool {
-  claim result == (not old count.is_over() and count.singers == [favorite])
-
-  has_crown = spares(count, tap, favorite)
-  _ = count.tap(tap)
-  count_plainly(edit count)
-  has_crown
 }
