@@ -14,8 +14,15 @@ const rows_on_a_page = 4
 live count = play.game.count
 live verse = forecast.verse_ahead(@count, autoplay.planned_taps)
 live sung = if @count.is_over() { @count.rhyme_length } else { @count.melody.size }
-live pages = play.game.rhyme.rows().chunks(rows_on_a_page).map(rows => rows.map(row => row))
-live page = @pages.find_where(rows => rows.any(row => row.has(@sung))) else (@pages.size - 1)
+live rows = play.game.rhyme.rows()
+live page_count = @rows.size.ceil_div(rows_on_a_page)
+
+// Once the count is over, no row has the next syllable, and the last page stays.
+live current_row = @rows.find_where(row => row.has(@sung)) else (@rows.size - 1)
+live page = @current_row / rows_on_a_page
+
+live rows_shown: List<List<Int>> =
+  @rows[@page * rows_on_a_page..min((@page + 1) * rows_on_a_page, @rows.size)]
 
 pub view Lyrics() {
   var is_editing = false
@@ -49,13 +56,13 @@ pub view Lyrics() {
         <Icon name={icons.pencil}/>"Change rhyme"
       </button>
     </header>
-    for i, row in @pages[@page] key i {
+    for i, row in @rows_shown key i {
       <div class="line">
         for position in row { <Syllable position={position}/> }
       </div>
     }
-    if @pages.size > 1 {
-      <small class="muted">"Page {@page + 1} of {@pages.size}"</small>
+    if @page_count > 1 {
+      <small class="muted">"Page {@page + 1} of {@page_count}"</small>
     }
     if @is_editing { <RhymeEditor on.close={@is_editing = false}/> }
   </section>

@@ -1,6 +1,9 @@
-// The page's state, and everything that changes it. A proof loses track of the vars at a call of
-// the Choir, so a function that makes one can't claim what they hold. The claims in app.stet cover
-// those too, by saying which may reach each of the methods that change the count.
+// The game that this tab is playing, and the only code that changes it. Nothing here saves, so a
+// control that edits the ring goes through edits.stet.
+//
+// A proof loses track of the vars at a call of the Choir, so a function that makes one can't claim
+// what they hold. The claims in app.stet cover those too, by saying which may reach each of the
+// methods that change the count.
 import ./child { Child }
 import ./choir { Choir }
 import ./count { Seat, Tap, most_children }

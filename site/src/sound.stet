@@ -7,7 +7,9 @@ import ./play
 
 const syllable_length = 280ms
 
-// At the end the chord rings on under the last singer, and then leaves them singing alone.
+// At the end the chord rings on under the last singer, and then leaves them singing alone. The
+// pause and the chord are both timed from the last tap.
+const pause_before_solo = 600ms
 const closing_chord = 3s
 const solo_length = 4500ms
 
@@ -60,9 +62,9 @@ task finish_song {
 
   @has_chord_ended = false
   if not play.game.count.is_over() { return }
-  await sleep(600ms)
+  await sleep(pause_before_solo)
   sing_solo()
-  await sleep(closing_chord - 600ms)
+  await sleep(closing_chord - pause_before_solo)
   @has_chord_ended = true
 }
 

@@ -19,8 +19,14 @@ pub action hold_editor() {
   top = editor_top()
   @room_above = 0.0
   await next_draw()
+
+  // Scrolling to here would put the editor back where it was in the window.
   exact_scroll = window.scroll_y + editor_top() - top
+
+  // A window scrolls by whole pixels, and not past the page's top, so it may have to go further.
   @room_to_scroll = max(0.0, exact_scroll.ceil())
+
+  // That would leave the editor too high, so a gap pushes it down by the difference.
   @room_above = @room_to_scroll - exact_scroll
   await next_draw()
   window.scroll_to(window.scroll_x, @room_to_scroll)
