@@ -1,9 +1,23 @@
-import test_tabs { BrowserTab, css, open_tab }
+import test_tabs { BrowserTab, css, open_tab, wait }
 import ./helpers {
-  SilentChoir, forward, link_to, next_up, progress, scroll, sitting, stock_ring, use_rhyme,
+  SilentChoir, forward, link_to, names, news, next_up, progress, scroll, sitting, stock_ring,
+  use_rhyme,
 }
 
 with test_tabs, Choir = SilentChoir {}
+
+test "the first count in README.md goes as it's shown" {
+  tab = open_tab("/")
+  expect names(tab) == "Ada Bo Cleo Dev Esme Finn Gia"
+  tab.click("Favorite Dev")
+  expect tab.is_visible("Start on Dev to leave Dev singing. As it stands, Ada will be left.")
+  tab.click("Move the hand")
+  forward(tab, 14)
+  expect news(tab) == "Cleo is out, and holds G4."
+  tab.click("Sing it for me")
+  wait(30s)
+  expect news(tab) == "Dev is left singing!"
+}
 
 test "the largest ring and the longest rhyme fit a phone" {
   set_time_limit(2m)
